@@ -1,0 +1,26 @@
+// Songs and voices that the tests share.
+import ./pitch { Range }
+import ./song { Note, Octave, Part, Phrase, Song, Songbook }
+
+pub const any_note = Range { low: 12, high: 119 }
+
+// The voice that reaches `round`'s parts in these octaves, and no others.
+pub fn voice_for(lowest: Octave, highest: Octave) -> Range {
+  Range { low: u8(60 + 12 * lowest), high: u8(67 + 12 * highest) }
+}
+
+// Three one-second phrases that span C4 to G4, with a part for each octave. They enter a phrase
+// apart.
+pub fn round(octaves: [Octave], times: Int = 2) -> Song {
+  phrases: List<Phrase> = [
+    [Note { pitch: 60, ms: 500 }, Note { pitch: 62, ms: 500 }],
+    [Note { pitch: 64, ms: 250 }, Note { pitch: none, ms: 250 }, Note { pitch: 65, ms: 500 }],
+    [Note { pitch: 67, ms: 1000 }],
+  ]
+  parts = List.filled_by(octaves.size, i => Part { name: "part{i}", delay: i, octave: octaves[i] })
+  Song.new("Round", phrases, parts, times) catch e { panic("{e.message}") }
+}
+
+pub fn book_of(songs: [Song]) -> Songbook {
+  Songbook.new(songs) catch e { panic("{e.message}") }
+}
