@@ -1,0 +1,98 @@
+// One toy's idea of the group's beat, and of who leads it.
+//
+// Every toy passes on its latest news of the leader, with that news's age. A toy follows the
+// lowest-numbered leader that it hears of, and leads once its news has gone stale. News only gets
+// older as it's passed on, so toys can't keep a missing leader alive by telling each other of it.
+import ./song { LoopMs, Position, distance, later }
+
+pub const max_toys = 16
+
+pub type ToyId = u8 where it < max_toys
+
+// A message gives an age in steps, rounded up.
+const age_step_ms = 80
+const stale_ms = 63 * age_step_ms
+
+pub type AgeSteps = u8 where it <= 63
+pub data News { leader: ToyId, age: AgeSteps, position: Position }
+
+// The rate is in fixed point. A tick of the toy's clock counts as `one_ms + trim` of the beat.
+const one_ms = 1 << 16
+const max_trim = one_ms * 3 / 100
+
+// News comes about every 250 ms, so this corrects a sixteenth of the rate's error each time. A
+// higher gain would amplify jitter along a row of toys.
+const trim_per_ms = 16
+
+// A bigger error than this isn't drift. It means that the toy has been keeping some other beat.
+pub const max_drift_ms = 100
+
+type Trim = i16 where -max_trim <= it <= max_trim
+type AgeMs = u16 where it < stale_ms
+
+pub type Beat {
+  pub readonly position: Position,
+  fraction: u16 = 0,
+  trim: Trim = 0,
+  age: AgeMs = 0,
+  pub readonly leader: ToyId,
+}
+
+pub type Correction = ignored | nudged | jumped
+
+// Starts the songs from the top, with this toy leading.
+pub fn Beat.lead(me: ToyId) -> Beat { Beat { position: 0, leader: me } }
+
+// Picks up the beat from news that took `airtime` to arrive. Returns none if it's stale.
+pub fn Beat.follow(news: News, airtime: u8, loop_ms: LoopMs) -> Beat? {
+  if news.position >= loop_ms { return none }
+  age = try AgeMs.of(Int(news.age) * age_step_ms + airtime)
+  Beat { position: later(news.position, airtime, loop_ms), age, leader: news.leader }
+}
+
+pub fn Beat.news(self) -> News {
+  News { leader: @leader, age: u8(Int(@age).ceil_div(age_step_ms)), position: @position }
+}
+
+pub fn Beat.tick(edit self, me: ToyId, loop_ms: LoopMs) {
+  // A follower's news gets older on each tick, until the follower takes over.
+  claim @leader == me or (@leader == old @leader and @age == old @age + 1)
+
+  sum = Int(@fraction) + one_ms + @trim
+  @fraction = u16(sum % one_ms)
+  @position = later(@position, u8(sum / one_ms), loop_ms)
+
+  if @leader != me and @age + 1 < stale_ms {
+    @age += 1
+  } else {
+    // The new leader keeps its position and its trim, so that the song carries on.
+    @leader = me
+    @age = 0
+  }
+}
+
+pub fn Beat.hear(edit self, news: News, airtime: u8, loop_ms: LoopMs) -> Correction {
+  // News never replaces a leader with a higher-numbered one, or makes a leader seem fresher than
+  // the sender knew it to be.
+  claim @leader <= old @leader
+  claim if result == :ignored {
+    self == old self
+  } else {
+    @leader == news.leader and @age >= news.age * age_step_ms
+  }
+
+  heard = Beat.follow(news, airtime, loop_ms) else return :ignored
+  is_fresher = heard.leader == @leader and heard.age < @age
+  if not (heard.leader < @leader or is_fresher) { return :ignored }
+
+  error = distance(@position, heard.position, loop_ms)
+  is_drift = error.abs() <= max_drift_ms
+  if is_drift and is_fresher {
+    @trim = i16((error * trim_per_ms + @trim).clamp(-max_trim, max_trim))
+  }
+
+  @position = heard.position
+  @age = heard.age
+  @leader = heard.leader
+  if is_drift { :nudged } else { :jumped }
+}
