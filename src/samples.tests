@@ -24,3 +24,26 @@ pub fn round(octaves: [Octave], times: Int = 2) -> Song {
 pub fn book_of(songs: [Song]) -> Songbook {
   Songbook.new(songs) catch e { panic("{e.message}") }
 }
+
+// With so few octaves, generated voices often compete for a part.
+pub type FewOctaves = Int where -2 <= it <= 1
+
+pub data Reach { from: FewOctaves, to: FewOctaves }
+
+pub fn Reach.voice(self) -> Range { voice_for(min(@from, @to), max(@from, @to)) }
+
+// The most parts that these voices could cover, found by trying every set of parts.
+pub fn most_parts(octaves: [Octave], voices: [Range]) -> Int {
+  var coverable = Set.of([u64(0)])
+  for voice in voices {
+    for parts in coverable.keys() {
+      for part, octave in octaves {
+        if voice.low <= 60 + 12 * octave and 67 + 12 * octave <= voice.high {
+          coverable.add(parts | (u64(1) << part))
+        }
+      }
+    }
+  }
+
+  coverable.map(parts => Int(parts.count_ones())).max() else 0
+}

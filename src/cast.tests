@@ -1,0 +1,90 @@
+import random
+import ./samples { FewOctaves, Reach, any_note, most_parts, round, voice_for }
+import ./song { Octave }
+
+fn cast_of(holders: [ToyId?]) -> Cast {
+  var cast = Cast {}
+  for part, holder in holders {
+    if holder is some(toy) { cast.seats[part] = Seat.held_by(toy) }
+  }
+
+  cast
+}
+
+fn settled(holders: [ToyId?], me: ToyId, voice: Range, octaves: [Octave]) -> Cast {
+  var cast = cast_of(holders)
+  cast.settle(me, voice, round(octaves))
+  cast
+}
+
+test "a newcomer fills a gap, and pushes nobody out if it needn't" {
+  expect settled([5, none], 1, any_note, [-1, 0]) == cast_of([5, 1])
+  expect settled([5, 6], 1, any_note, [-1, 0]) == cast_of([5, 6])
+}
+
+test "a toy with a wide range makes way for one with a narrow range" {
+  expect settled([5, none], 1, voice_for(0, 0), [0, 1]) == cast_of([1, none])
+  expect settled([none, 1], 1, voice_for(-1, 0), [-1, 0]) == cast_of([1, none])
+}
+
+test "a spare toy doubles a part that fits it" {
+  song = round([0, 1, 0])
+  expect cast_of([1, 2, 3]).part_for(4, voice_for(0, 0), song) == 2
+  expect cast_of([1, 2, 3]).part_for(5, voice_for(1, 1), song) == 1
+  expect cast_of([1, 2, 3]).part_for(4, voice_for(-1, -1), song) is none
+}
+
+test "the lower number gets a seat that two toys want" {
+  var cast = cast_of([3, 4, none])
+  cast.merge(cast_of([2, 5, 6]), 3)
+  expect cast == cast_of([2, 4, 6])
+}
+
+test "a toy that has moved gives up its old seat" {
+  var before = cast_of([none, 1])
+  before.age()
+  var after = cast_of([1, 7])
+  after.merge(before, 7)
+  before.merge(after, 9)
+  expect after == cast_of([1, 7]) and before == after
+}
+
+test "a seat that isn't renewed falls vacant" {
+  var cast = cast_of([3])
+  for _ in 0..5 { cast.age() }
+  expect cast.seats[0].is_held_by(3)
+  cast.age()
+  expect cast == Cast {}
+}
+
+type Octaves = List<FewOctaves> where 1 <= it.size <= max_parts
+type Reaches = List<Reach> where 1 <= it.size <= 16
+
+test "whatever order toys speak in, they cover as many parts as can be covered" (
+  few: Octaves,
+  reaches: Reaches,
+  seed: u8,
+) {
+  octaves = few.map(octave => Octave(octave))
+  song = round(octaves)
+  voices = reaches.map(reach => reach.voice()).sorted_by(voice => voice.high)
+  var casts = List.filled(voices.size, Cast {}), rng = random.new(seed)
+  var order = List.filled_by(voices.size, i => ToyId(i))
+  for turn in 0..60 {
+    rng.shuffle(edit order)
+    for me in order {
+      casts[me].settle(me, voices[me], song)
+      said = casts[me]
+      for other, edit cast in casts {
+        if other != me { cast.merge(said, u8(other)) }
+      }
+    }
+
+    if turn % 4 == 3 {
+      for edit cast in casts { cast.age() }
+    }
+  }
+
+  parts = order.filter_map(me => casts[me].part_for(me, voices[me], song))
+  expect Set.of(parts).size == most_parts(octaves, voices)
+}
