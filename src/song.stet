@@ -58,7 +58,7 @@ pub fn Song.new(title: Str, take phrases: Phrases, take parts: Parts, times: Tim
   Song { title, phrases, parts, times, phrase_ms, span }
 }
 
-fn duration(phrase: [Note]) -> Int { phrase.sum(note => Int(note.ms)) }
+fn duration(phrase: Phrase) -> Int { phrase.sum(note => Int(note.ms)) }
 
 fn span_of(phrases: [Phrase]) -> Range? {
   pitches = phrases.flat_map(phrase => phrase.filter_map(note => note.pitch))

@@ -1,0 +1,165 @@
+// A toy's voice, which plays a phrase at a time from the songbook.
+//
+// The voice has a playhead of its own. The beat can only hurry it or hold it a little, so no news
+// can make it skip, repeat or drop a note.
+import ./beat { max_drift_ms }
+import ./pitch { Pitch, Range }
+import ./song { Note, NoteMs, PartIndex, Phrase, Position, Songbook, distance, later, pause_ms }
+
+// A toy that reaches a phrase boundary later than this waits for the next one.
+pub const grace_ms = 30
+
+// The voice gains or loses at most a millisecond in this many ticks.
+const ticks_per_nudge = 16
+
+pub data Cue { track: u16, part: PartIndex, phrase: u16 }
+
+// The place that the voice has reached in a phrase.
+pub data Line { playhead: Position, cue: Cue, note: u16, left_ms: NoteMs, ticks_to_nudge: u8 }
+
+pub type Voice { pub readonly range: Range, pub readonly line: Line? = none }
+
+pub fn Voice.new(range: Range) -> Voice { Voice { range } }
+
+pub fn Cue.notes(self, book: Songbook) -> read Phrase { book.tracks[@track].song.phrases[@phrase] }
+
+// Whether the voice is silent, or is in a real phrase of a part that fits it.
+pub spec fn Voice.is_sound(self, book: Songbook) -> Bool {
+  if @line is not some(line) { return true }
+  if line.cue.track >= book.tracks.size { return false }
+  song = book.tracks[line.cue.track].song
+  line.cue.part < song.parts.size
+    and song.fits(line.cue.part, @range)
+    and line.cue.phrase < song.phrases.size
+    and line.note < song.phrases[line.cue.phrase].size
+}
+
+// Returns the pitch that's sounding, or none in a rest or between phrases.
+pub fn Voice.pitch(self, book: Songbook) -> Pitch? {
+  proved require @is_sound(book)
+
+  // A toy never sings a note outside its range.
+  claim if result is some(pitch) { @range.low <= pitch <= @range.high }
+
+  line = try @line
+  written = try line.cue.notes(book)[line.note].pitch
+  u8(12 * book.tracks[line.cue.track].song.parts[line.cue.part].octave + written)
+}
+
+// Returns how many phrases of the track's song have gone by, if one has only just begun.
+pub fn boundary_at(book: Songbook, track: u16, position: Position) -> Size? {
+  since_first = Int(position) - book.tracks[track].start - pause_ms
+  phrase_ms = book.tracks[track].song.phrase_ms
+  if since_first >= 0 and since_first % phrase_ms < grace_ms {
+    since_first / phrase_ms
+  } else {
+    none
+  }
+}
+
+// Whether a line is at the very top of a phrase, and the beat is within 30 ms after a boundary.
+pub spec fn is_entry(line: Line, book: Songbook, beat: Position) -> Bool {
+  if line.cue.track >= book.tracks.size { return false }
+  track = book.tracks[line.cue.track]
+  if line.cue.phrase >= track.song.phrases.size { return false }
+  since_first = beat - track.start - pause_ms
+  since_first >= 0
+    and since_first % track.song.phrase_ms < 30
+    and line.note == 0
+    and line.left_ms == track.song.phrases[line.cue.phrase][0].ms
+}
+
+// Starts a phrase if this is a boundary and the part has one due. Returns whether it did.
+pub fn Voice.begin(
+  edit self,
+  book: Songbook,
+  track: u16,
+  part: PartIndex,
+  position: Position,
+) -> Bool {
+  require @line is none
+  proved require track < book.tracks.size
+  proved require part < book.tracks[track].song.parts.size
+  proved require book.tracks[track].song.fits(part, @range)
+  claim @is_sound(book) and @range == old @range
+  claim result == (@line is not none)
+  claim if @line is some(line) { is_entry(line, book, position) }
+
+  song = book.tracks[track].song
+  elapsed = boundary_at(book, track, position) else return false
+  phrase = song.phrase_due(part, elapsed) else return false
+  @line = Line {
+    playhead: u32(elapsed * song.phrase_ms + pause_ms + book.tracks[track].start),
+    cue: Cue { track, part, phrase },
+    note: 0,
+    left_ms: song.phrases[phrase][0].ms,
+    ticks_to_nudge: 0,
+  }
+
+  true
+}
+
+// Whether one tick has taken a line on through its phrase: at most 2 ms further into the same note,
+// or from the last millisecond of a note to the whole of the next, or to silence after the last.
+// A tick that makes no progress is followed by 15 that do.
+pub spec fn carries_on(before: Line, after: Line?, notes: [Note]) -> Bool {
+  if after is not some(line) { return before.left_ms == 1 and before.note == notes.size - 1 }
+  if line.cue != before.cue { return false }
+  if line.note != before.note {
+    return before.left_ms == 1
+      and line.note == before.note + 1
+      and line.note < notes.size
+      and line.left_ms == notes[line.note].ms
+  }
+
+  played = before.left_ms - line.left_ms
+  if before.ticks_to_nudge > 0 {
+    played == 1 and line.ticks_to_nudge == before.ticks_to_nudge - 1
+  } else {
+    0 <= played <= 2 and line.ticks_to_nudge == 15
+  }
+}
+
+// Plays for one tick, leaning toward the beat's position. Returns true if a note ended.
+pub fn Voice.tick(edit self, book: Songbook, beat: Position) -> Bool {
+  proved require @is_sound(book)
+  claim @is_sound(book) and @range == old @range
+  claim if old @line is some(before) {
+    carries_on(before, @line, before.cue.notes(book))
+  } else {
+    @line is none
+  }
+
+  edit line = @line else return false
+  step = line.next_step(beat, book)
+  line.playhead = later(line.playhead, step, book.loop_ms)
+  if line.left_ms > step {
+    line.left_ms -= step
+    return false
+  }
+
+  notes = line.cue.notes(book)
+  if line.note + 1 < notes.size {
+    line.note += 1
+    line.left_ms = notes[line.note].ms
+  } else {
+    @line = none
+  }
+
+  true
+}
+
+// Returns the milliseconds to play in this tick, which is 1 unless it's time for a nudge.
+fn Line.next_step(edit self, beat: Position, book: Songbook) -> u8 {
+  if @ticks_to_nudge > 0 {
+    @ticks_to_nudge -= 1
+    return 1
+  }
+
+  @ticks_to_nudge = ticks_per_nudge - 1
+  behind = distance(@playhead, beat, book.loop_ms) - 1
+
+  // If the beat is far off, the toy has joined another group, and finishes in its old time.
+  if behind.abs() > max_drift_ms { return 1 }
+  if behind < 0 { 0 } else if behind > 0 and @left_ms > 2 { 2 } else { 1 }
+}

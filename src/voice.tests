@@ -1,0 +1,52 @@
+import ./samples { any_note, book_of, round }
+
+const book = book_of([round([0, -1])])
+
+// Plays a phrase to its end, and returns each note's pitch and the ticks that it took.
+fn Voice.play(edit self, beat_at: fn(Int) -> Int) -> List<(Pitch?, Int)> {
+  var notes = List<(Pitch?, Int)>(), ticks = 0, began = 0
+  while @line is not none {
+    pitch = @pitch(book)
+    ticks += 1
+    if @tick(book, u32(beat_at(ticks))) {
+      notes.push((pitch, ticks - began))
+      began = ticks
+    }
+  }
+
+  notes
+}
+
+test "a phrase begins only at a boundary where the part has one due" {
+  for position in 0..book.loop_ms {
+    var voice = Voice.new(any_note)
+    expect voice.begin(book, 0, 1, u32(position)) == (position >= 3000 and position % 1000 < 30)
+  }
+}
+
+test "a phrase is sung as written, in the part's octave" {
+  var voice = Voice.new(any_note)
+  expect voice.begin(book, 0, 1, 4000)
+  expect voice.play(ticks => 4000 + ticks) == [(52, 250), (none, 250), (53, 500)]
+}
+
+test "a voice that's a little out ends on the beat" {
+  offset = each(-40, -1, 1, 40)
+  var voice = Voice.new(any_note)
+  expect voice.begin(book, 0, 0, 3000)
+  expect voice.play(ticks => 3000 + ticks + offset).sum(note => note.1) == 1000 - offset
+}
+
+test "a voice keeps its own time if the beat jumps" {
+  var voice = Voice.new(any_note)
+  expect voice.begin(book, 0, 0, 3000)
+  expect voice.play(ticks => 500 + ticks) == [(64, 250), (none, 250), (65, 500)]
+}
+
+test "whatever the beat does, every note is sung, at nearly its length" (offsets: [i8; 7]) {
+  var voice = Voice.new(any_note)
+  expect voice.begin(book, 0, 0, 2000)
+  notes = voice.play(ticks => 2000 + ticks + offsets[ticks % 7])
+  expect notes.map(note => note.0) == [60, 62]
+  expect notes.all(note => 470 <= note.1 <= 534)
+}
