@@ -1,0 +1,141 @@
+// A toy's firmware. It has two inputs, `tick` and `hear`, and can reach nothing but its own state
+// and the songbook.
+import ./beat { Beat, ToyId }
+import ./cast { Cast, epoch_ms }
+import ./frame { Frame, Message, decode, encode }
+import ./pitch { Range }
+import ./song { Position, Songbook }
+import ./voice { Voice, boundary_at, carries_on, is_entry }
+
+// A toy that's switched on listens for this long, and up to a second more, before it leads.
+const listen_ms = 2000
+
+// Messages are from one to three of these apart, at random, so two toys don't keep colliding.
+const gap_ms = 125
+
+pub type Seed = u16 where it != 0
+
+pub type Toy {
+  pub readonly voice: Voice,
+  pub readonly beat: Beat? = none,  // none while it's listening for a group
+  cast: Cast = Cast {},
+  track: u16 = 0,
+  wait_ms: u16 = 0,  // until its next message
+  noise: u16,
+  id: ToyId,
+}
+
+// What a toy does in one tick.
+pub data Output { change: Change, frame: Frame? }
+
+pub type Change = same | new_phrase | new_note | silence
+
+pub spec fn Toy.is_sound(self, book: Songbook) -> Bool {
+  @track < book.tracks.size and @voice.is_sound(book) and (@beat is not none or @voice.line is none)
+}
+
+// Toys must be numbered in order of their top notes, for the parts to be shared out well.
+pub fn Toy.new(id: ToyId, range: Range, seed: Seed) -> Toy {
+  claim result.voice.range == range and result.voice.line is none and result.track == 0
+
+  var toy = Toy { voice: Voice.new(range), noise: seed, id }
+  toy.wait_ms = listen_ms + toy.next_noise() % 1000
+  toy
+}
+
+// Runs one millisecond, by the toy's own clock.
+pub fn Toy.tick(edit self, book: Songbook) -> Output uses nothing {
+  proved require @is_sound(book)
+  claim @is_sound(book) and @voice.range == old @voice.range
+  claim never allocates
+
+  // A phrase that's under way goes on, and any other starts from its top, at a boundary.
+  claim if old @voice.line is some(before) {
+    after = if result.change == :new_phrase { none } else { @voice.line }
+    carries_on(before, after, before.cue.notes(book))
+  } else {
+    @voice.line is none or result.change == :new_phrase
+  }
+
+  claim if result.change == :new_phrase {
+    @voice.line is some(line) and @beat is some(beat) and is_entry(line, book, beat.position)
+  }
+
+  is_due = @wait_ms == 0
+  if is_due { @wait_ms = @next_gap() } else { @wait_ms -= 1 }
+  if is_due and @beat is none { @beat = Beat.lead(@id) }
+  edit beat = @beat else return Output { change: :same, frame: none }
+
+  epoch = beat.position / epoch_ms
+  beat.tick(@id, book.loop_ms)
+  news = beat.news()
+  if news.position / epoch_ms != epoch { @cast.age() }
+  @turn_to(news.position, book)
+
+  change = @sing(news.position, book)
+  if not is_due { return Output { change, frame: none } }
+  @cast.settle(@id, @voice.range, book.tracks[@track].song)
+  Output { change, frame: encode(Message { news, cast: @cast }) }
+}
+
+// Takes in a frame that has just arrived whole.
+pub fn Toy.hear(edit self, frame: Frame, book: Songbook) uses nothing {
+  proved require @is_sound(book)
+  claim @is_sound(book)
+  claim never allocates
+
+  // No message can start, stop or disturb a phrase.
+  claim @voice == old @voice
+
+  Message { news, cast } = decode(frame)
+  if edit @beat is some(beat) {
+    if beat.hear(news, frame.airtime_ms(), book.loop_ms) == :jumped { @cast = Cast {} }
+  } else {
+    @beat = Beat.follow(news, frame.airtime_ms(), book.loop_ms) else return
+    @wait_ms = @next_gap()
+  }
+
+  position = @beat?.position else return
+  @turn_to(position, book)
+
+  // A cast only makes sense in the song and the epoch that it was sent in.
+  if book.tracks[@track].has(news.position) and news.position / epoch_ms == position / epoch_ms {
+    @cast.merge(cast, @id)
+  }
+}
+
+// Turns to the song that's at this position. A new song has to be cast afresh.
+fn Toy.turn_to(edit self, position: Position, book: Songbook) {
+  if book.tracks[@track].has(position) { return }
+  @track = book.track_at(position)
+  @cast = Cast {}
+}
+
+fn Toy.sing(edit self, position: Position, book: Songbook) -> Change {
+  proved require @is_sound(book)
+
+  note_ended = @voice.tick(book, position)
+  if @voice.line is not none {
+    return if note_ended { :new_note } else { :same }
+  }
+
+  if boundary_at(book, @track, position) is not none {
+    song = book.tracks[@track].song
+    @cast.settle(@id, @voice.range, song)
+    if @cast.part_for(@id, @voice.range, song) is some(part) {
+      if @voice.begin(book, @track, part, position) { return :new_phrase }
+    }
+  }
+
+  if note_ended { :silence } else { :same }
+}
+
+fn Toy.next_gap(edit self) -> u16 { gap_ms + @next_noise() % (2 * gap_ms) }
+
+// A 16-bit xorshift generator.
+fn Toy.next_noise(edit self) -> u16 {
+  @noise ^= @noise <<% 7
+  @noise ^= @noise >> 9
+  @noise ^= @noise <<% 8
+  @noise
+}
