@@ -1,0 +1,139 @@
+// Runs a plan, a millisecond at a time. Only this module knows the true time.
+import random
+import ./air { Air, has }
+import ./beat { ToyId }
+import ./diary { Diary }
+import ./frame { Frame }
+import ./plan { Creature, Ms, Plan }
+import ./song { Songbook }
+import ./toy { Toy }
+
+const million = 1_000_000
+
+// A clock that the plan says nothing about is out by up to this many parts per million.
+const usual_clock_error = 5000
+
+// A creature's place on the shelf, which is empty while the creature is away.
+type Place {
+  id: ToyId,
+  toy: Toy? = none,
+  clock_phase: Int = 0,  // millionths of a tick
+  rng: random.Rng,
+  diary: Diary,
+}
+
+spec fn Place.is_sound(self, book: Songbook) -> Bool {
+  if @toy is some(toy) { toy.is_sound(book) and toy.voice.range == @diary.range } else { true }
+}
+
+// Returns a diary for each of the plan's creatures.
+pub fn perform(plan: Plan, seed: Int) -> List<Diary> uses nothing {
+  var places = List.filled_by(plan.creatures.size, at => Place.new(plan.creatures, at, seed))
+  var air = Air.new(plan.sight), outgoing = List<(ToyId, Frame)>(), next_move = 0
+  for now in 0..plan.end {
+    invariant every place in places { place.is_sound(plan.book) }
+
+    for at, edit place in places {
+      if place.tick(now, plan.book) is some(frame) { outgoing.push((u8(at), frame)) }
+    }
+
+    // These are the frames that filled the millisecond before now.
+    for flash in air.tick() {
+      for at, edit place in places {
+        if has(flash.clear, u8(at)) {
+          place.hear(flash.frame, plan.book)
+        } else if has(flash.audience, u8(at)) {
+          place.diary.count_lost(now)
+        }
+      }
+    }
+
+    while outgoing.pop() is some((sender, frame)) { air.send(sender, frame) }
+
+    while plan.moves.get(next_move) is some(move) and move.at <= now {
+      next_move += 1
+      match move.action {
+        :add => {
+          places[move.place].switch_on(now)
+          air.add(move.place)
+        }
+        :remove => {
+          places[move.place].switch_off(now)
+          air.remove(move.place)
+        }
+      }
+    }
+  }
+
+  for edit place in places { place.switch_off(plan.end) }
+  places.map(place => place.diary)
+}
+
+fn Place.new(creatures: [Creature], at: Size, seed: Int) -> Place {
+  claim result.toy is none
+
+  // Each creature draws its own random numbers, so that one can't affect another through them.
+  var rng = random.stream(seed, at)
+  clock = creatures[at].clock else rng.between(-usual_clock_error, usual_clock_error)
+  diary = Diary.new(creatures[at].range, clock)
+  Place { id: serial_number(creatures, at), rng, diary }
+}
+
+// Creatures are numbered in order of their top notes, and then in the plan's order.
+fn serial_number(creatures: [Creature], at: Size) -> ToyId {
+  top = creatures[at].range.high
+  lower = creatures.count(other => other.range.high < top)
+  u8(lower + creatures[..at].count(other => other.range.high == top))
+}
+
+// A toy remembers nothing from its last time on the shelf.
+fn Place.switch_on(edit self, now: Ms) {
+  @toy = Toy.new(@id, @diary.range, u16(@rng.between(1, 65_535)))
+  @diary.arrive(now)
+}
+
+fn Place.switch_off(edit self, now: Ms) {
+  @toy = none
+  @diary.leave(now)
+}
+
+// Runs the toy for a true millisecond, in which its clock may tick twice or not at all. Returns the
+// frame that it starts to send.
+fn Place.tick(edit self, now: Ms, book: Songbook) -> Frame? {
+  proved require @is_sound(book)
+  claim @is_sound(book)
+
+  edit toy = @toy else return none
+  var sent: Frame? = none
+  @clock_phase += million + @diary.clock
+  while @clock_phase >= million {
+    invariant toy.is_sound(book) and toy.voice.range == @diary.range
+
+    @clock_phase -= million
+    output = toy.tick(book)
+    if output.frame is some(frame) {
+      sent = frame
+      @diary.count_sent()
+    }
+
+    if output.change == :same { continue }
+    @diary.sound(now, toy.voice.pitch(book))
+    if toy.voice.line is not some(line) {
+      @diary.end_phrase(now, is_finished: true)
+    } else if output.change == :new_phrase {
+      @diary.begin_phrase(now, line.cue)
+    }
+  }
+
+  @diary.set_leading(now, toy.beat?.leader == @id)
+  sent
+}
+
+fn Place.hear(edit self, frame: Frame, book: Songbook) {
+  proved require @is_sound(book)
+  claim @is_sound(book)
+
+  edit toy = @toy else panic("the air only reaches toys that are on the shelf")
+  toy.hear(frame, book)
+  @diary.count_received()
+}
