@@ -1,9 +1,10 @@
 import ./air { Sight, link }
 import ./diary { SungPhrase }
 import ./pitch { Range }
-import ./plan { ClockError, Move }
-import ./samples { any_note, book_of, round }
+import ./plan { Action, ClockError, Move }
+import ./samples { FewOctaves, Reach, any_note, book_of, most_parts, round }
 import ./song { Octave }
+import ./voice { grace_ms }
 
 type Layout = open | row | star
 
@@ -72,4 +73,162 @@ test "toys that can't see each other drift apart, and those that can don't" {
   if not can_see { plan.sight = [0; 16] }
   lengths = perform(plan, 1).map(diary => diary.phrases[90].span.from - diary.phrases[10].span.from)
   expect (lengths[0] - lengths[1]).abs() / 10 == if can_see { 0 } else { 160 }
+}
+
+fn Plan.move(edit self, at: Ms, action: Action, place: ToyId) {
+  @moves.push(Move { at, action, place })
+}
+
+test "when the leader goes, the others miss nothing, and elect another" (
+  seed: u8,
+  extra_ms: u16,
+  layout: Layout,
+) {
+  var plan = plan_for([any_note; 4], layout, [0, 0, 0], 30_000)
+  gone = 15_000 + Int(extra_ms) % 1000
+  before = perform(Plan { ..plan, end: gone }, seed)
+  leader = before.find_where(diary => diary.reigns.last()?.to == gone) else panic("someone leads")
+  plan.move(gone, :remove, u8(leader))
+
+  var diaries = perform(plan, seed)
+  expect diaries.remove(leader).notes.all(note => note.span.to <= gone)
+  for diary in diaries {
+    since = diary.phrases.filter(phrase => phrase.span.to > gone)
+    expect since[..since.size - 1].all(phrase => phrase.is_finished)
+    expect every i in 1..since.size { since[i].span.from - since[i - 1].span.to <= 10 }
+  }
+
+  if layout == :open {
+    expect leaders(diaries, 29_000) == 1 and parts_in(chord(diaries, 28_000)) == 3
+  }
+}
+
+test "a newcomer joins at the next boundary, on the part that's free" (seed: u8, extra_ms: u16) {
+  var plan = plan_for([any_note; 3], :open, [0, 0, 0], 16_000)
+  _ = plan.moves.remove(0)
+  added = 10_000 + Int(extra_ms) % 1000
+  plan.move(added, :add, 0)
+  diaries = perform(plan, seed)
+  entry = diaries[0].phrases[0].span.from
+  sung = chord(diaries, entry + 500)
+  expect entry < added + 2000 and diaries[0].reigns.is_empty()
+  expect parts_in(sung) == 3 and is_in_canon(sung) and spread_ms(sung) <= grace_ms + 8
+}
+
+test "two groups merge when a toy is put between them" (seed: u8) {
+  var plan = plan_for([any_note; 5], :row, [0, 0, 0, 0], 35_000)
+  plan.moves.truncate(2)
+  plan.move(4500, :add, 3)
+  plan.move(4500, :add, 4)
+  plan.move(20_000, :add, 2)
+  diaries = perform(plan, seed)
+  expect leaders(diaries, 19_000) == 2 and not is_in_step(chord(diaries, 19_000), 8)
+  expect leaders(diaries, 33_000) == 1 and is_in_step(chord(diaries, 33_000), 8)
+  expect parts_in(chord(diaries, 33_000)) == 4
+  for diary in diaries { expect_whole_phrases(diary, plan) }
+}
+
+fn is_in_step(chord: [SungPhrase], within_ms: Int) -> Bool {
+  is_in_canon(chord) and spread_ms(chord) <= within_ms
+}
+
+test "toys that are out of sight make no difference" (seed: u8, layout: Layout) {
+  var plan = plan_for([any_note; 6], layout, [0, 0, 0], 12_000)
+  plan.sight = layout.sight(3)
+  link(edit plan.sight, [3, 4, 5])
+  with_others = perform(plan, seed)
+  plan.moves.truncate(3)
+  expect perform(plan, seed)[..3] == with_others[..3]
+}
+
+test "on a crowded shelf, messages collide" {
+  diaries = perform(plan_for([any_note; 16], :open, [0], 10_000), 1)
+  expect diaries.all(diary => diary.lost > 20 and diary.received > diary.lost)
+}
+
+// The tune of `round`, without its rest.
+const tune: List<List<Int>> = [[60, 62], [64, 65], [67]]
+
+// Checks that a toy sang only whole phrases that were in its range, unless it was cut off.
+fn expect_whole_phrases(diary: Diary, plan: Plan) {
+  var notes = 0
+  for phrase in diary.phrases {
+    song = plan.book.tracks[phrase.cue.track].song
+    shift = 12 * song.parts[phrase.cue.part].octave
+    expect diary.range.low <= 60 + shift and 67 + shift <= diary.range.high
+
+    sung = diary.notes.filter(note => phrase.span.from <= note.span.from < phrase.span.to)
+    written = tune[phrase.cue.phrase].map(pitch => pitch + shift)
+    expect sung.map(note => Int(note.pitch)) == written[..sung.size]
+    if phrase.is_finished {
+      expect sung.size == written.size and 930 <= phrase.span.to - phrase.span.from <= 1080
+    } else {
+      expect diary.stays.any(stay => stay.to == phrase.span.to)
+    }
+
+    notes += sung.size
+  }
+
+  expect notes == diary.notes.count(note => note.span.from < note.span.to)
+}
+
+data Guest { reach: Reach, clock: ClockError, sees: u8, also_sees: u8? }
+
+type Guests = List<Guest> where 1 <= it.size <= 16
+type Octaves = List<FewOctaves> where 1 <= it.size <= 8
+type Flips = List<(u8, u16)> where it.size <= 20
+
+test "after any comings and goings, linked toys settle on one beat and the most parts" (
+  guests: Guests,
+  few: Octaves,
+  flips: Flips,
+  seed: u8,
+) {
+  set_time_limit(120s)
+  octaves = few.map(octave => Octave(octave))
+  voices = guests.map(guest => guest.reach.voice())
+  var plan = plan_for(voices, :open, octaves, 60_000)
+  plan.sight = [0; 16]
+  for at, guest in guests {
+    plan.creatures[at].clock = guest.clock
+    if at == 0 { continue }
+    link(edit plan.sight, [u8(at), u8(at - 1 - guest.sees % at)])
+    if guest.also_sees is some(other) { link(edit plan.sight, [u8(at), u8(other % at)]) }
+  }
+
+  var is_on = List.filled(guests.size, true), now = 0
+  for (who, delay) in flips {
+    place = who % guests.size
+    now += Int(delay) % 1250
+    plan.move(now, if is_on[place] { :remove } else { :add }, u8(place))
+    is_on[place] = not is_on[place]
+  }
+
+  for place in 0..guests.size {
+    if not is_on[place] { plan.move(25_000, :add, u8(place)) }
+  }
+
+  diaries = perform(plan, seed)
+  for diary in diaries { expect_whole_phrases(diary, plan) }
+  sung = chord(diaries, 58_000)
+  expect leaders(diaries, 58_000) == 1
+  expect parts_in(sung) == most_parts(octaves, voices)
+  expect sung.size == voices.count(voice => most_parts(octaves, [voice]) == 1)
+  expect sung.is_empty() or is_in_step(sung, 15)
+}
+
+// Generated shelves are small and brief, so this has the largest, with the worst clocks.
+test "sixteen toys keep their leader, their beat and their parts for four minutes" {
+  set_time_limit(120s)
+  var plan = plan_for([any_note; 16], each(Layout.all), [0; 8], 280_000)
+  for at, edit creature in plan.creatures { creature.clock = 10_000 - at % 2 * 20_000 }
+  diaries = perform(plan, 1)
+  settled = chord(diaries, 40_000).map(phrase => phrase.cue.part)
+  expect Set.of(settled).size == 8
+  for ms in 40_000..278_000 by 900 {
+    sung = chord(diaries, ms)
+    expect leaders(diaries, ms) == 1
+    expect sung.is_empty()
+      or (is_in_step(sung, 15) and sung.map(phrase => phrase.cue.part) == settled)
+  }
 }
