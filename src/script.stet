@@ -1,0 +1,222 @@
+// Reads a shelf file, whose format README.md describes, into a plan.
+import ./air { Sight, link }
+import ./beat { ToyId, max_toys }
+import ./notation { Tempo, WrittenNote }
+import ./pitch
+import ./plan { Action, Creature, Move, Ms, Plan }
+import ./song { Delay, Octave, Part, Phrase, Phrases, Song, Songbook, Times, max_parts }
+
+// A mistake with no line is in the file as a whole.
+pub data Mistake { line: Int?, message: Text }
+
+// A line's first word, and the words after it, up to any comment.
+type Line { number: Int, keyword: Text, words: List<Text> }
+
+type SongDraft {
+  line: Int,
+  title: Text,
+  tempo: Tempo = 120,
+  times: Times = 2,
+  phrases: List<(Int, List<WrittenNote>)> = [],
+  parts: List<Part> = [],
+}
+
+type Draft {
+  songs: List<SongDraft> = [],
+  creatures: List<Creature> = [],
+  sight: Sight? = none,
+  moves: List<(Int, Move)> = [],
+  end: Ms? = none,
+}
+
+pub fn parse(text: Str) -> Plan fails Mistake {
+  var draft = Draft {}
+  for index, whole in text.trim_prefix("\u{feff}").lines() {
+    var words = whole.words().map(word => Text(word))
+    words.truncate(words.find_where(word => word.starts_with("#")) else words.size)
+    if words.is_empty() { continue }
+    keyword = words.remove(0)
+    draft.read(Line { number: index + 1, keyword, words })
+  }
+
+  draft.finish()
+}
+
+fn Line.mistake(self, message: Str) -> Mistake { Mistake { line: @number, message } }
+
+// Returns the line's only word as a number.
+fn Line.number_given(self) -> Int? {
+  if @words is [word] { word.to_int() } else { none }
+}
+
+fn Line.time(self, word: Str) -> Ms {
+  notation.parse_time(word)
+    else fail @mistake("expected a time of up to nine hours, such as 12.5 or 1:30")
+}
+
+fn Draft.read(edit self, line: Line) {
+  match line.keyword {
+    "song" => {
+      if line.words.is_empty() { fail line.mistake("the song needs a title") }
+      @songs.push(SongDraft { line: line.number, title: line.words.join(" ") })
+    }
+    "tempo" | "times" | "phrase" | "part" => {
+      edit song = @songs.last() else fail line.mistake("this has to follow a `song` line")
+      song.read(line)
+    }
+    "toy" => @read_toy(line)
+    "sight" => {
+      if line.words.is_empty() { fail line.mistake("name the toys that can see one another") }
+      var sight = @sight else [0; max_toys]
+      link(edit sight, line.words.map(name => @place_of(name, line)))
+      @sight = sight
+    }
+    "at" => @read_moves(line)
+    "end" => {
+      [word] = line.words else fail line.mistake("expected `end TIME`")
+      if @end is not none { fail line.mistake("there's already an `end` line") }
+      @end = line.time(word)
+    }
+    else => fail line.mistake(
+      "expected song, tempo, times, phrase, part, toy, sight, at or end, but found `{line.keyword}`"
+    )
+  }
+}
+
+fn SongDraft.read(edit self, line: Line) {
+  match line.keyword {
+    "tempo" => {
+      @tempo = Tempo.of(line.number_given() else 0)
+        else fail line.mistake("expected from 20 to 400 beats a minute")
+    }
+    "times" => {
+      @times = Times.of(line.number_given() else 0)
+        else fail line.mistake("expected how many times to sing the tune, such as 2")
+    }
+    "phrase" => @read_phrase(line)
+    else => @read_part(line)
+  }
+}
+
+fn SongDraft.read_phrase(edit self, line: Line) {
+  notes = line.words.filter(word => word != "|").map(word => {
+    notation.parse_note(word)
+      else fail line.mistake("`{word}` isn't a note, such as C4, F#4:2, Bb3:1/2 or r")
+  })
+
+  if @phrases.first() is some((_, first))
+      and notation.pulses_in(notes) != notation.pulses_in(first) {
+    fail line.mistake(song.Problem.uneven_phrases.message)
+  }
+
+  @phrases.push((line.number, notes))
+}
+
+fn SongDraft.read_part(edit self, line: Line) {
+  usage = line.mistake("expected `part NAME [after PHRASES] [octave -8..+8]`")
+  name = line.words.first() else fail usage
+  if @parts.any(part => part.name == name) { fail line.mistake("there's already a part `{name}`") }
+  if @parts.size == max_parts {
+    fail line.mistake("a song can have at most {max_parts} parts")
+  }
+
+  var part = Part { name, delay: @parts.size, octave: 0 }
+  for option in line.words[1..].chunks(2) {
+    [key, value] = option else fail usage
+    number = value.to_int() else fail usage
+    match key {
+      "after" => part.delay = Delay.of(number) else fail usage
+      "octave" => part.octave = Octave.of(number) else fail usage
+      else => fail usage
+    }
+  }
+
+  @parts.push(part)
+}
+
+fn SongDraft.finish(self) -> Song {
+  if @phrases.is_empty() or @parts.is_empty() {
+    fail Mistake { line: @line, message: "a song needs at least one `phrase` and one `part`" }
+  }
+
+  timed: List<Phrase> = @phrases.map(((line, notes)) => {
+    notation.at_tempo(notes, @tempo)
+      else fail Mistake { line, message: song.Problem.phrase_length.message }
+  })
+
+  phrases = Phrases.of(timed)
+    else fail Mistake { line: @line, message: song.Problem.too_long.message }
+  Song.new(@title, phrases, @parts, @times) catch problem {
+    fail Mistake { line: @line, message: problem.message }
+  }
+}
+
+fn Draft.read_toy(edit self, line: Line) {
+  usage = line.mistake("expected `toy NAME LOW-HIGH [clock PERCENT]`")
+  [name, written_range, ..] = line.words else fail usage
+  if @creatures.any(toy => toy.name == name) { fail line.mistake("there's already a toy `{name}`") }
+  if @creatures.size == max_toys { fail line.mistake("there can be at most {max_toys} toys") }
+  range = pitch.parse_range(written_range)
+    else fail line.mistake("expected a range from low to high, such as G3-C5")
+  var creature = Creature { name, range }
+  if line.words.size > 2 {
+    [_, _, "clock", percent] = line.words else fail usage
+    creature.clock =
+      notation.parse_clock(percent) else fail line.mistake("expected a clock error from -1% to +1%")
+  }
+
+  @creatures.push(creature)
+}
+
+fn Draft.place_of(self, name: Str, line: Line) -> ToyId {
+  place = @creatures.find_where(toy => toy.name == name)
+    else fail line.mistake("no `toy` line above names `{name}`")
+  u8(place)
+}
+
+fn Draft.read_moves(edit self, line: Line) {
+  usage = line.mistake("expected `at TIME add NAME...` or `at TIME remove NAME...`")
+  [time, verb, _, ..] = line.words else fail usage
+  action = Action.from_name(verb) else fail usage
+  at = line.time(time)
+  for name in line.words[2..] {
+    @moves.push((line.number, Move { at, action, place: @place_of(name, line) }))
+  }
+}
+
+fn Draft.finish(self) -> Plan {
+  songs = @songs.map(draft => draft.finish())
+  if songs.is_empty() { fail Mistake { line: none, message: "there's no `song`" } }
+  if @creatures.is_empty() { fail Mistake { line: none, message: "there's no `toy`" } }
+  end = @end else fail Mistake { line: none, message: "there's no `end` line to say when to stop" }
+  book = Songbook.new(songs) catch problem { fail Mistake { line: none, message: problem.message } }
+
+  var open_shelf: Sight = [0; max_toys]
+  link(edit open_shelf, List.filled_by(@creatures.size, place => u8(place)))
+  Plan { book, creatures: @creatures, sight: @sight else open_shelf, moves: @timetable(end), end }
+}
+
+// Puts the moves in order. A toy is there from the start, unless its first move adds it.
+fn Draft.timetable(self, end: Ms) -> List<Move> {
+  written = @moves.sorted_by(((_, move)) => move.at)
+  var moves = List<Move>(), is_on = [false; max_toys]
+  for place in 0..@creatures.size {
+    if written.first_where(((_, move)) => move.place == place)?.1.action != :add {
+      moves.push(Move { at: 0, action: :add, place: u8(place) })
+      is_on[place] = true
+    }
+  }
+
+  for (line, move) in written {
+    if move.at > end { fail Mistake { line, message: "this comes after the end" } }
+    if is_on[move.place] == (move.action == :add) {
+      state = if is_on[move.place] { "is already" } else { "isn't" }
+      fail Mistake { line, message: "{@creatures[move.place].name} {state} on the shelf then" }
+    }
+
+    is_on[move.place] = move.action == :add
+    moves.push(move)
+  }
+
+  moves
+}

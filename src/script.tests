@@ -1,0 +1,101 @@
+import ./pitch { Range }
+import ./song { Note }
+
+const sample = """
+  # Every kind of line.
+  song Two  Steps  # a comment
+    phrase C4 | F#4:1/2 r:1/2
+    phrase G4:2
+    tempo 60
+    times 3
+    part high octave +1
+    part middle
+    part low after 4 octave -1
+
+  toy Pip C5-C6 clock -0.25%
+  toy Mo C4-C5
+  toy Bo C3-C4
+  sight Pip Mo
+  sight Mo Bo
+  at 1:00 add Pip
+  at 30 remove Pip
+  at 2.5 add Bo
+  end 2:00
+  """
+
+const least = "song S\nphrase C4\npart p\ntoy A C4-C5\ntoy B C4-C5\nend 10\n"
+
+test "every kind of line" {
+  plan = parse(sample)
+  song = plan.book.tracks[0].song
+  expect song.title == "Two Steps" and song.times == 3
+  expect song.phrases[0]
+    == [Note { pitch: 60, ms: 1000 }, Note { pitch: 66, ms: 500 }, Note { pitch: none, ms: 500 }]
+  expect song.parts.map(part => (part.delay, part.octave)) == [(0, 1), (1, 0), (4, -1)]
+  expect plan.creatures[0]
+    == Creature { name: "Pip", range: Range { low: 72, high: 84 }, clock: -2500 }
+  expect plan.sight[..4] == [0b010, 0b101, 0b010, 0]
+  expect plan.moves.map(move => "{move.at} {move.action} {move.place}")
+    == ["0 add 0", "0 add 1", "2500 add 2", "30000 remove 0", "60000 add 0"]
+  expect plan.end == 120_000
+}
+
+test "with no sight lines everyone sees everyone, and with any, only those named do" {
+  expect parse(least).sight[..2] == [0b10, 0b01]
+  expect parse(least + "sight A").sight[..2] == [0, 0]
+}
+
+test "a file from Windows reads the same" {
+  expect parse("\u{feff}" + sample.replace("\n", "\r\n")) == parse(sample)
+}
+
+fn complaint(text: Str) -> Text {
+  _ = parse(text) catch mistake { return "{mistake.line else 0}: {mistake.message}" }
+  "none"
+}
+
+test "a mistake in a line is reported with its number" {
+  (line, start) = each(
+    ("sing", "expected song, tempo"),
+    ("song", "the song needs a title"),
+    ("song T", "a song needs at least one"),
+    ("tempo 401", "expected from 20 to 400"),
+    ("times 0", "expected how many times"),
+    ("phrase H4", "`H4` isn't a note"),
+    ("phrase C4:2", "the phrases of a round must"),
+    ("part p", "there's already a part `p`"),
+    ("part q after -1", "expected `part NAME"),
+    ("part q octave", "expected `part NAME"),
+    ("toy A C4-C5", "there's already a toy `A`"),
+    ("toy C C5-C4", "expected a range"),
+    ("toy C C4-C5 clock 2%", "expected a clock error"),
+    ("sight A Z", "no `toy` line above names `Z`"),
+    ("at 1 add", "expected `at TIME"),
+    ("at soon add A", "expected a time"),
+    ("at 11 add A", "this comes after the end"),
+    ("at 1 add A A", "A is already on the shelf"),
+    ("at 1 remove A A", "A isn't on the shelf"),
+    ("end 5", "there's already an `end`"),
+  )
+
+  expect complaint(least + line).starts_with("7: {start}")
+}
+
+test "what's missing or too big is reported" {
+  expect complaint("") == "0: there's no `song`"
+  expect complaint("tempo 90") == "1: this has to follow a `song` line"
+  expect complaint("song S\nphrase C4\npart p") == "0: there's no `toy`"
+  expect complaint(least.replace("end 10", "")).starts_with("0: there's no `end`")
+  expect complaint(least.replace("phrase C4", "phrase")).starts_with("2: a phrase must last")
+  expect complaint(least.replace("phrase C4", "phrase r")) == "1: the song has only rests"
+  expect complaint(least + "times 9000").starts_with("0: the songs last more than")
+  expect complaint(least + List.filled_by(8, i => "part p{i}\n").join(""))
+    == "14: a song can have at most 8 parts"
+  expect complaint(least + List.filled_by(15, i => "toy T{i} C4-C5\n").join(""))
+    == "21: there can be at most 16 toys"
+}
+
+test "a damaged file is read or refused, without a panic" (position: u16, cut: u8, insert: Text) {
+  at = Int(position) % sample.size
+  _ = complaint(sample[..at] + insert + sample[min(at + cut % 4, sample.size)..])
+}
