@@ -1,0 +1,77 @@
+// The chart of who sang what, as text.
+import ./diary { Diary, Span, SungPhrase }
+import ./notation { clock_text, time_text }
+import ./plan { Creature, Plan }
+import ./song { Songbook }
+
+// Phrases that are closer together than this were sung without a break.
+const breath_ms = 200
+
+pub fn text(plan: Plan, diaries: [Diary]) -> Text {
+  var sections = List<Text>()
+  for place, diary in diaries {
+    sections.push(section(plan.creatures[place], diary, plan.book))
+  }
+
+  unsung = unreachable_parts(plan)
+  if not unsung.is_empty() { sections.push(unsung) }
+  sections.join("\n")
+}
+
+fn section(creature: Creature, diary: Diary, book: Songbook) -> Text {
+  var rows = List<(Span, Text)>()
+  for stay in diary.stays { rows.push((stay, "on the shelf")) }
+  for reign in diary.reigns { rows.push((reign, "leads")) }
+  for run in runs(diary.phrases) { rows.push(describe(diary.phrases[run.0..run.1], book)) }
+  rows.sort_by(((span, _)) => span.from)
+
+  var lines = "{creature.name} ({creature.range}, clock {clock_text(diary.clock)})\n"
+  for (span, what) in rows {
+    from = time_text(span.from, with_tenths: true)
+    lines += "  {from} to {time_text(span.to, with_tenths: true)}  {what}\n"
+  }
+
+  lines
+    + "  messages: {diary.sent} sent, {diary.received} received, {diary.lost} lost to collisions\n"
+}
+
+// Returns where each unbroken run of one part starts and ends in the list.
+pub fn runs(phrases: [SungPhrase]) -> List<(Int, Int)> {
+  var found = List<(Int, Int)>(), start = 0
+  for end in 1..=phrases.size {
+    if end < phrases.size and follows(phrases[end - 1], phrases[end]) { continue }
+    found.push((start, end))
+    start = end
+  }
+
+  found
+}
+
+fn follows(last: SungPhrase, next: SungPhrase) -> Bool {
+  last.cue.track == next.cue.track
+    and last.cue.part == next.cue.part
+    and next.span.from - last.span.to < breath_ms
+}
+
+fn describe(run: [SungPhrase], book: Songbook) -> (Span, Text) {
+  first = run[0]
+  last = run[run.size - 1]
+  song = book.tracks[first.cue.track].song
+  count = run.size.with_noun("phrase", "phrases")
+  ending = if last.is_finished { "" } else { ", cut off" }
+  what = "{song.title}, {song.parts[first.cue.part].name}: {count} from no. {first.cue.phrase + 1}"
+  (Span { from: first.span.from, to: last.span.to }, what + ending)
+}
+
+// Explains the silence of each part that no toy has the range for.
+fn unreachable_parts(plan: Plan) -> Text {
+  var lines = ""
+  for track in plan.book.tracks {
+    for index, part in track.song.parts {
+      if plan.creatures.any(creature => track.song.fits(index, creature.range)) { continue }
+      lines += "No toy has the range for {track.song.title}, {part.name}.\n"
+    }
+  }
+
+  lines
+}
