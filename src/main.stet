@@ -6,18 +6,20 @@ import system
 import ./report
 import ./script
 import ./shelf
+import ./sound
 
 // Simulates a shelf of toys that find one another by infrared and sing a round, and prints who
 // sang what.
 data Options {
   file: cli.File,
-  seed: Int = 1,  // choose the toys' random timings, and any clock errors that FILE leaves out
+  sound: cli.File?,  // write the sound to this WAV file
+  seed: Int = 1,     // choose the toys' random timings, and any clock errors that FILE leaves out
 }
 
 Options is cli.Cli { file as "FILE" }
 
 // Each case holds the message for the user.
-type Failure = mistake(Text) | read_failed(Text) | write_failed(Text)
+type Failure = mistake(Text) | read_failed(Text) | bad_output(Text) | write_failed(Text)
 
 fn run(options: Options) {
   text = io.read_text(options.file.path()) catch e { fail Failure.read_failed("{e}") }
@@ -26,7 +28,18 @@ fn run(options: Options) {
     fail Failure.mistake("{options.file.text()}{line}: {mistake.message}")
   }
 
+  sound_path = options.sound?.path()
+  if sound_path is some(path) {
+    keep_apart(path, options.file.path(), "--sound is the shelf file")
+  }
+
   diaries = shelf.perform(plan, options.seed)
+  if sound_path is some(path) {
+    io.save_with(path, add => sound.write(diaries, plan.end, add)) catch e {
+      fail Failure.write_failed("{e}")
+    }
+  }
+
   io.with_stdout(add => {
     for line in report.text(plan, diaries).lines() {
       add(printf.replace_control_chars(line) + "\n")
@@ -34,6 +47,12 @@ fn run(options: Options) {
   }) catch e {
     fail Failure.write_failed("the output is incomplete: {e}")
   }
+}
+
+// Refuses an output that would overwrite another of the command's files.
+fn keep_apart(output: Path, other: Path, message: Str) {
+  is_same = io.is_same_file(output, other) catch e { fail Failure.write_failed("{e}") }
+  if is_same { fail Failure.bad_output(message) }
 }
 
 fn report_error(exit_code: u8, message: Str) -> u8 {
@@ -45,7 +64,7 @@ fn main() -> u8 {
   run(options) catch failure {
     return match failure {
       :mistake(message) => report_error(1, message)
-      :read_failed(message) => report_error(2, message)
+      :read_failed(message) | :bad_output(message) => report_error(2, message)
       :write_failed(message) => report_error(3, message)
     }
   }

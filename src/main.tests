@@ -1,5 +1,5 @@
 // These tests run the real main on a simulated machine.
-import server/scenarios { CommandResult, run_command }
+import server/scenarios { CommandResult, read_file, read_file_bytes, run_command }
 
 const duet = """
   song Steps
@@ -55,5 +55,21 @@ test "each kind of failure has its exit code" with scenarios {
     expect run_command("x")
       == CommandResult { exit_code: 2, stderr: "shelf: \"x\": no such file or folder\n" }
     expect run_command("").exit_code == 2
+  })
+}
+
+test "it writes the sound" with scenarios {
+  with_tool(() => {
+    expect run_command("duet --sound duet.wav") == run_command("duet")
+    expect read_file_bytes("duet.wav")?.size == 44 + 14 * 128_000
+    expect run_command("duet --sound nowhere/duet.wav").exit_code == 3
+  })
+}
+
+test "an output can't overwrite the shelf file" with scenarios {
+  with_tool(() => {
+    expect run_command("duet --sound ./duet")
+      == CommandResult { exit_code: 2, stderr: "shelf: --sound is the shelf file\n" }
+    expect read_file("duet") == duet
   })
 }
