@@ -3,6 +3,7 @@ import cli
 import io
 import printf
 import system
+import ./chart
 import ./report
 import ./script
 import ./shelf
@@ -13,6 +14,7 @@ import ./sound
 data Options {
   file: cli.File,
   sound: cli.File?,  // write the sound to this WAV file
+  chart: cli.File?,  // draw the chart in this SVG file
   seed: Int = 1,     // choose the toys' random timings, and any clock errors that FILE leaves out
 }
 
@@ -33,7 +35,19 @@ fn run(options: Options) {
     keep_apart(path, options.file.path(), "--sound is the shelf file")
   }
 
+  chart_path = options.chart?.path()
+  if chart_path is some(path) {
+    keep_apart(path, options.file.path(), "--chart is the shelf file")
+    if sound_path is some(other) { keep_apart(path, other, "--chart and --sound are one file") }
+  }
+
   diaries = shelf.perform(plan, options.seed)
+  if chart_path is some(path) {
+    io.save_with(path, add => chart.write(plan, diaries, add)) catch e {
+      fail Failure.write_failed("{e}")
+    }
+  }
+
   if sound_path is some(path) {
     io.save_with(path, add => sound.write(diaries, plan.end, add)) catch e {
       fail Failure.write_failed("{e}")
@@ -51,7 +65,10 @@ fn run(options: Options) {
 
 // Refuses an output that would overwrite another of the command's files.
 fn keep_apart(output: Path, other: Path, message: Str) {
-  is_same = io.is_same_file(output, other) catch e { fail Failure.write_failed("{e}") }
+  is_same = (io.is_same_file(output, other) or io.is_within(output, other)) catch e {
+    fail Failure.write_failed("{e}")
+  }
+
   if is_same { fail Failure.bad_output(message) }
 }
 

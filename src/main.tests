@@ -66,10 +66,20 @@ test "it writes the sound" with scenarios {
   })
 }
 
-test "an output can't overwrite the shelf file" with scenarios {
+test "it draws the chart" with scenarios {
+  with_tool(() => {
+    expect run_command("duet --chart duet.svg") == run_command("duet")
+    expect read_file("duet.svg")?.contains("low · Steps") == true
+    expect run_command("duet --chart nowhere/duet.svg").exit_code == 3
+  })
+}
+
+test "an output can't overwrite the shelf file, or the other output" with scenarios {
   with_tool(() => {
     expect run_command("duet --sound ./duet")
       == CommandResult { exit_code: 2, stderr: "shelf: --sound is the shelf file\n" }
-    expect read_file("duet") == duet
+    expect run_command("duet --chart duet").exit_code == 2
+    expect run_command("duet --chart out --sound ./out").exit_code == 2
+    expect read_file("duet") == duet and read_file("out") is none
   })
 }
