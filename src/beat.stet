@@ -9,8 +9,9 @@ pub const max_toys = 16
 
 pub type ToyId = u8 where it < max_toys
 
-// A message gives an age in steps, rounded up.
-const age_step_ms = 80
+// A message gives an age in steps, rounded up. News has to stay fresh for long enough to get down a
+// row of sixteen toys, even with a run of collisions on the way.
+const age_step_ms = 112
 const stale_ms = 63 * age_step_ms
 
 pub type AgeSteps = u8 where it <= 63

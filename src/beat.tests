@@ -32,17 +32,17 @@ test "an echo of a toy's own news is ignored" {
   expect beat.hear(News { ..beat.news(), position: 650 }, 4, loop_ms) == :ignored
 }
 
-test "a follower takes over after five seconds without news, and keeps its place" {
+test "a follower takes over after seven seconds without news, and keeps its place" {
   var beat = following(1, 500)
-  beat.run(2, 5039)
+  beat.run(2, 7055)
   expect beat.leader == 1
   beat.run(2, 1)
-  expect beat.leader == 2 and beat.position == 5540
+  expect beat.leader == 2 and beat.position == 7556
 }
 
 test "two followers can't keep a missing leader alive" (gap: u8) {
   var first = following(0, 0), second = following(0, 0)
-  for ms in 0..6000 {
+  for ms in 0..8000 {
     first.tick(1, loop_ms)
     second.tick(2, loop_ms)
     if ms % (Int(gap) + 1) == 0 {

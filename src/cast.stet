@@ -10,7 +10,7 @@ import ./song { PartIndex, Song, max_parts }
 // Seats age once in each epoch of the shared beat. If each toy aged them at a moment of its own,
 // two toys could keep topping each other up.
 pub const epoch_ms = 1024
-const full_life = 6
+const full_life = 7
 
 // The holder is in the high four bits, and the epochs of life that are left are in the low four.
 pub data Seat { bits: u8 }

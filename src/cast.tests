@@ -51,7 +51,7 @@ test "a toy that has moved gives up its old seat" {
 
 test "a seat that isn't renewed falls vacant" {
   var cast = cast_of([3])
-  for _ in 0..5 { cast.age() }
+  for _ in 0..6 { cast.age() }
   expect cast.seats[0].is_held_by(3)
   cast.age()
   expect cast == Cast {}

@@ -12,7 +12,7 @@ const duet = """
   toy Bo C3-C4 clock -0.5%
   at 3 add Bo
   at 7 remove Pip
-  end 14
+  end 15
   """
 
 fn with_tool(scene: fn()) {
@@ -28,11 +28,11 @@ test "it prints who sang what" with scenarios {
       messages: 20 sent, 14 received, 0 lost to collisions
 
     Bo (C3-C4, clock -0.50%)
-      0:03.0 to 0:14.0  on the shelf
+      0:03.0 to 0:15.0  on the shelf
       0:05.3 to 0:09.3  Steps, low: 4 phrases from no. 1
-      0:12.0 to 0:14.0  leads
-      0:13.3 to 0:14.0  Steps, low: 1 phrase from no. 1, cut off
-      messages: 42 sent, 16 received, 0 lost to collisions
+      0:13.3 to 0:15.0  Steps, low: 2 phrases from no. 1, cut off
+      0:14.0 to 0:15.0  leads
+      messages: 45 sent, 16 received, 0 lost to collisions
 
     No toy has the range for Steps, sky.
     """
@@ -61,7 +61,7 @@ test "each kind of failure has its exit code" with scenarios {
 test "it writes the sound" with scenarios {
   with_tool(() => {
     expect run_command("duet --sound duet.wav") == run_command("duet")
-    expect read_file_bytes("duet.wav")?.size == 44 + 14 * 128_000
+    expect read_file_bytes("duet.wav")?.size == 44 + 15 * 128_000
     expect run_command("duet --sound nowhere/duet.wav").exit_code == 3
   })
 }
