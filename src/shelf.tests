@@ -3,7 +3,7 @@ import ./diary { SungPhrase }
 import ./pitch { Range }
 import ./plan { Action, ClockError, Move }
 import ./samples { FewOctaves, Reach, any_note, book_of, most_parts, round }
-import ./song { Octave }
+import ./song { Note, Octave, Part, Song }
 import ./voice { grace_ms }
 
 type Layout = open | row | star
@@ -231,4 +231,14 @@ test "sixteen toys keep their leader, their beat and their parts for four minute
     expect sung.is_empty()
       or (is_in_step(sung, 15) and sung.map(phrase => phrase.cue.part) == settled)
   }
+}
+
+test "a slow toy keeps up, even in a song of the shortest notes" {
+  phrase = List.filled(75, Note { pitch: 60, ms: 4 })
+  song = Song.new("Trill", [phrase], [Part { name: "all", delay: 0, octave: 0 }], 100)
+  var plan = Plan { ..plan_for([any_note; 2], :open, [0], 36_000), book: book_of([song]) }
+  plan.creatures[0].clock = 10_000
+  plan.creatures[1].clock = -10_000
+  plan.moves[1].at = 3000
+  expect perform(plan, 1).all(diary => diary.phrases.size == 100)
 }

@@ -116,7 +116,7 @@ pub spec fn carries_on(before: Line, after: Line?, notes: [Note]) -> Bool {
   if before.ticks_to_nudge > 0 {
     played == 1 and line.ticks_to_nudge == before.ticks_to_nudge - 1
   } else {
-    0 <= played <= 2 and line.ticks_to_nudge == 15
+    played == 1 or (0 <= played <= 2 and line.ticks_to_nudge == 15)
   }
 }
 
@@ -156,10 +156,13 @@ fn Line.next_step(edit self, beat: Position, book: Songbook) -> u8 {
     return 1
   }
 
-  @ticks_to_nudge = ticks_per_nudge - 1
-  behind = distance(@playhead, beat, book.loop_ms) - 1
-
   // If the beat is far off, the toy has joined another group, and finishes in its old time.
-  if behind.abs() > max_drift_ms { return 1 }
-  if behind < 0 { 0 } else if behind > 0 and @left_ms > 2 { 2 } else { 1 }
+  behind = distance(@playhead, beat, book.loop_ms) - 1
+  is_near = behind.abs() <= max_drift_ms
+
+  // There's no room to hurry at the end of a note, so the nudge is kept for the next one.
+  if is_near and behind > 0 and @left_ms <= 2 { return 1 }
+
+  @ticks_to_nudge = ticks_per_nudge - 1
+  if is_near { u8(1 + behind.sign()) } else { 1 }
 }
