@@ -53,7 +53,7 @@ pub fn write<E>(plan: Plan, diaries: [Diary], add: fn([u8]) fails E) {
   add(rectangle(0, 0, width, height, "#fffdf8").xml())
   add(legend().xml())
 
-  run_lists = diaries.map(diary => runs(diary.phrases))
+  run_lists = diaries.map(diary => runs(diary.phrases, plan.book))
   for index in 0..rows {
     row = Strip { from: index * row_ms, ms: row_ms, y: legend_height + index * row_height }
     add(row.axis(plan.end).xml())

@@ -60,9 +60,11 @@ pub fn parse_time(word: Str) -> Ms? {
   if ms < 60_000 { Ms.of(minutes * 60_000 + ms) } else { none }
 }
 
-// Writes minutes and seconds, such as 1:30, with the tenths if they're asked for.
+// Writes a time such as 1:30 or 1:02:03, with the tenths if they're asked for.
 pub fn time_text(ms: Ms, with_tenths: Bool = false) -> Text {
-  text = "{ms / 60_000}:{(ms / 1000 % 60).zero_pad(2)}"
+  hours = ms / 3_600_000
+  minutes = if hours == 0 { "{ms / 60_000}" } else { "{hours}:{(ms / 60_000 % 60).zero_pad(2)}" }
+  text = "{minutes}:{(ms / 1000 % 60).zero_pad(2)}"
   if with_tenths { "{text}.{ms / 100 % 10}" } else { text }
 }
 

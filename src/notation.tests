@@ -16,7 +16,7 @@ test "triplets fill their beat exactly" {
 test "times" {
   expect parse_time("90") == 90_000 and parse_time("2.5") == 2500
   expect parse_time("1:30.025") == 90_025 and parse_time("1:02:03") == 3_723_000
-  expect parse_time("9:00:00") == 32_400_000
+  expect parse_time("9:00:00") == 32_400_000 and time_text(3_723_000) == "1:02:03"
   expect parse_time(each("", "-1", "1.", ".5", "0.0001", "1:60", "1:60:00", "1:1:1:1")) is none
   expect parse_time(each("9:00:00.001", "9223372036854775807", "4294967295:00:00")) is none
 }

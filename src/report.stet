@@ -3,6 +3,7 @@ import ./diary { Diary, Span, SungPhrase }
 import ./notation { clock_text, time_text }
 import ./plan { Creature, Plan }
 import ./song { Songbook }
+import ./voice { Cue }
 
 // Phrases that are closer together than this were sung without a break.
 const breath_ms = 200
@@ -22,7 +23,7 @@ fn section(creature: Creature, diary: Diary, book: Songbook) -> Text {
   var rows = List<(Span, Text)>()
   for stay in diary.stays { rows.push((stay, "on the shelf")) }
   for reign in diary.reigns { rows.push((reign, "leads")) }
-  for run in runs(diary.phrases) { rows.push(describe(diary.phrases[run.0..run.1], book)) }
+  for run in runs(diary.phrases, book) { rows.push(describe(diary.phrases[run.0..run.1], book)) }
   rows.sort_by(((span, _)) => span.from)
 
   var lines = "{creature.name} ({creature.range}, clock {clock_text(diary.clock)})\n"
@@ -36,10 +37,10 @@ fn section(creature: Creature, diary: Diary, book: Songbook) -> Text {
 }
 
 // Returns where each unbroken run of one part starts and ends in the list.
-pub fn runs(phrases: [SungPhrase]) -> List<(Int, Int)> {
+pub fn runs(phrases: [SungPhrase], book: Songbook) -> List<(Int, Int)> {
   var found = List<(Int, Int)>(), start = 0
   for end in 1..=phrases.size {
-    if end < phrases.size and follows(phrases[end - 1], phrases[end]) { continue }
+    if end < phrases.size and follows(phrases[end - 1], phrases[end], book) { continue }
     found.push((start, end))
     start = end
   }
@@ -47,9 +48,9 @@ pub fn runs(phrases: [SungPhrase]) -> List<(Int, Int)> {
   found
 }
 
-fn follows(last: SungPhrase, next: SungPhrase) -> Bool {
-  last.cue.track == next.cue.track
-    and last.cue.part == next.cue.part
+fn follows(last: SungPhrase, next: SungPhrase, book: Songbook) -> Bool {
+  phrase_count = book.tracks[last.cue.track].song.phrases.size
+  next.cue == Cue { ..last.cue, phrase: u16((last.cue.phrase + 1) % phrase_count) }
     and next.span.from - last.span.to < breath_ms
 }
 
