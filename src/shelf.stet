@@ -28,10 +28,17 @@ spec fn Place.is_sound(self, book: Songbook) -> Bool {
 
 // Returns a diary for each of the plan's creatures.
 pub fn perform(plan: Plan, seed: Int) -> List<Diary> uses nothing {
+  // No note in a creature's diary is outside the range that the user gave it.
+  claim result.size == plan.creatures.size
+  claim every at, diary in result {
+    every note in diary.notes { plan.creatures[at].range.has(note.pitch) }
+  }
+
   var places = List.filled_by(plan.creatures.size, at => Place.new(plan.creatures, at, seed))
   var air = Air.new(plan.sight), outgoing = List<(ToyId, Frame)>(), next_move = 0
   for now in 0..plan.end {
     invariant every place in places { place.is_sound(plan.book) }
+    invariant every at, place in places { place.diary.range == plan.creatures[at].range }
 
     for at, edit place in places {
       if place.tick(now, plan.book) is some(frame) { outgoing.push((u8(at), frame)) }
@@ -70,7 +77,7 @@ pub fn perform(plan: Plan, seed: Int) -> List<Diary> uses nothing {
 }
 
 fn Place.new(creatures: [Creature], at: Size, seed: Int) -> Place {
-  claim result.toy is none
+  claim result.toy is none and result.diary.range == creatures[at].range
 
   // Each creature draws its own random numbers, so that one can't affect another through them.
   var rng = random.stream(seed, at)
@@ -101,7 +108,7 @@ fn Place.switch_off(edit self, now: Ms) {
 // frame that it starts to send.
 fn Place.tick(edit self, now: Ms, book: Songbook) -> Frame? {
   proved require @is_sound(book)
-  claim @is_sound(book)
+  claim @is_sound(book) and @diary.range == old @diary.range
 
   edit toy = @toy else return none
   var sent: Frame? = none
@@ -131,7 +138,7 @@ fn Place.tick(edit self, now: Ms, book: Songbook) -> Frame? {
 
 fn Place.hear(edit self, frame: Frame, book: Songbook) {
   proved require @is_sound(book)
-  claim @is_sound(book)
+  claim @is_sound(book) and @diary.range == old @diary.range
 
   edit toy = @toy else panic("the air only reaches toys that are on the shelf")
   toy.hear(frame, book)
