@@ -1,5 +1,4 @@
 // Turns the diaries into a stereo WAV file, with the toys spread from left to right.
-import arrays
 import math { tau }
 import ./diary { Diary, SungNote }
 import ./pitch { Pitch }
@@ -105,7 +104,9 @@ fn wave(vowel: Vowel, hz: F64) -> Wave {
 
   var peak = 0.0
   for level in cycle { peak = max(peak, level.abs()) }
-  arrays.map(cycle, level => F32(level / peak))
+  var scaled = [F32(0); wave_size]
+  for i, level in cycle { scaled[i] = F32(level / peak) }
+  scaled
 }
 
 fn resonance(hz: F64, formant: F64) -> F64 { 1.0 / (1.0 + ((hz - formant) / 130.0).powi(2)) }

@@ -20,9 +20,17 @@ expect_text() {
 
 examples=$(dirname "$0")/../examples
 
-expect_exit 0 "$PROGRAM" "$examples/nursery.shelf"
+expect_exit 0 "$PROGRAM" "$examples/nursery.shelf" --sound nursery.wav --chart nursery.svg
 expect_text out 'Frère Jacques, alto: 6 phrases from no. 1, cut off'
 expect_text out 'Row, Row, Row Your Boat, gull: 12 phrases from no. 1'
+
+# Other people's readers can open both files.
+python3 -c '
+import wave, xml.dom.minidom
+sound = wave.open("nursery.wav")
+assert sound.getnchannels() == 2 and sound.getnframes() == 106 * sound.getframerate()
+xml.dom.minidom.parse("nursery.svg")
+'
 
 expect_exit 2 "$PROGRAM" missing
 expect_text err 'no such file or folder'
