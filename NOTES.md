@@ -13,3 +13,17 @@
 5. Toys that are linked by lines of sight end up with one leader and one beat, despite their clocks.
 6. They end up covering as many parts as their ranges allow.
 7. A toy has a few dozen bytes of state, and its messages are tiny.
+
+## Other rules that a user would notice
+- Sight goes both ways, and doesn't change during a run.
+- A toy that's put back remembers nothing.
+- A newcomer that hears a group follows its leader, however deep its own voice is.
+- "The deeper voice" is the one with the lower top note, or else the one that's declared first.
+- When two groups meet, the losing leader's toys finish their phrases in the old time, and then jump to the winner's place in the songs.
+- A toy that's alone, or whose part comes in late, waits in silence for that entry. A song that nobody can sing still takes its time.
+- A toy that fits no part still passes on the beat, and can lead.
+- A removed toy's part stays empty for about seven seconds, and then until the next boundary, unless it was being doubled.
+- A toy changes part only between phrases, and picks the new part up wherever that part has got to.
+- A clock's error affects a toy's timing, but not its tuning. The group sings at about the rate of its first leader's clock.
+- Moves at the same time happen in the file's order. Adding a toy that's there, removing one that isn't, or a move after the end is a mistake.
+- An output replaces a file of that name, unless it's the shelf file or the other output.
