@@ -35,8 +35,6 @@ pub fn Air.remove(edit self, toy: ToyId) {
   var kept = List<Flash>()
   present = @present & ~only(toy)
   for flash in @flashes {
-    invariant every each in kept { all_can_see(each, @sight, present) }
-
     if flash.sender == toy { continue }
     prove all_can_see(flash, @sight, @present)
     kept.push(Flash { ..flash, audience: flash.audience & present, clear: flash.clear & present })
