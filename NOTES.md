@@ -22,7 +22,7 @@
 - When two groups meet, the losing leader's toys finish their phrases in the old time, and then jump to the winner's place in the songs.
 - A toy that's alone, or whose part comes in late, waits in silence for that entry. A song that nobody can sing still takes its time.
 - A toy that fits no part still passes on the beat, and can lead.
-- A removed toy's part stays empty for about seven seconds, and then until the next boundary, unless it was being doubled.
+- The others take about seven seconds to notice that a removed toy's part is free, and fill it at a boundary after that.
 - A toy changes part only between phrases, and picks the new part up wherever that part has got to.
 - A clock's error affects a toy's timing, but not its tuning. The group sings at about the rate of its first leader's clock.
 - Moves at the same time happen in the file's order. Adding a toy that's there, removing one that isn't, or a move after the end is a mistake.

@@ -44,7 +44,7 @@ The same file gives the same run, and `--seed N` gives another. The exit code is
 
 A word that starts with `#` begins a comment. A toy has to be declared before it's named.
 
-A message has room for 16 toys, 8 parts a song and 69 minutes of songs, and a WAV file for 9 hours. Sixteen toys take about 4 seconds to sing for 9 hours, and 13 with both files, on four cores.
+A message has room for 16 toys, 8 parts a song and 69 minutes of songs, and a WAV file for 9 hours. Sixteen toys take about 4 seconds to sing for 9 hours, and 13 with both files, on four cores. Every note is kept in memory: that run takes 80 MB, and one of nothing but 3 ms notes takes 6 GB.
 
 ## How the toys do it
 A toy (src/toy.stet) has 56 bytes of state, the songs in ROM, and only integers. About four times a second it flashes a message of 4 to 12 bytes (src/frame.stet), which is lost wherever it overlaps another (src/air.stet).
@@ -56,7 +56,7 @@ A toy (src/toy.stet) has 56 bytes of state, the songs in ROM, and only integers.
 ## What's proved
 - No note that's handed to the sound or the charts is outside its toy's range.
 - A toy starts a phrase only from its first note, and within 30 ms after a phrase boundary by its own idea of the beat.
-- Each tick takes a phrase on toward its end, with no note skipped or repeated, and no message changes a toy's voice. So a toy that's left on the shelf finishes its phrase, whatever the leader does.
+- A phrase only moves forward, with no note skipped or repeated, and pauses for at most one tick in sixteen. No message changes a toy's voice. So a toy that's left on the shelf finishes its phrase, whatever the leader does.
 - A frame is delivered only to toys that are on the shelf and in sight of its sender, and it decodes to what was encoded.
 - A toy's code allocates nothing, and can't reach a clock, a file or anything else outside.
 
