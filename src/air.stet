@@ -14,17 +14,57 @@ pub fn has(toys: Toys, toy: ToyId) -> Bool { (toys >> toy) & 1 == 1 }
 // For each toy, the others that can see its light.
 pub type Sight = [Toys; max_toys]
 
-// `audience` is the toys that have seen all of the frame so far, and `clear` is those of them that
-// have seen nothing else.
-pub data Flash { sender: ToyId, frame: Frame, audience: Toys, clear: Toys, left_ms: u8 }
+// One millisecond on the shelf: who was there, and the sender of each frame that was in the air.
+pub spec data Scene { present: Toys, senders: List<ToyId> }
 
-// Whether every toy that's getting a flash is on the shelf and in sight of its sender.
-spec fn all_can_see(flash: Flash, sight: Sight, present: Toys) -> Bool {
-  flash.clear & ~(sight[flash.sender] & present) == 0
+// `audience` is the toys that have seen all of the frame so far, and `clear` is those of them that
+// have seen nothing else. `scenes` has each millisecond that it has been in the air.
+pub type Flash {
+  pub readonly sender: ToyId,
+  pub readonly frame: Frame,
+  pub readonly audience: Toys,
+  pub readonly clear: Toys,
+  left_ms: u8,
+  scenes: ProofOnly<List<Scene>>,
+}
+  claim @scenes.size + @left_ms == @frame.airtime_ms()
+
+// How many of these senders' lights fall on a toy, counting its own.
+spec fn lights_on(toy: ToyId, senders: [ToyId], sight: Sight) -> Int {
+  senders.count(sender => sender == toy or has(sight[sender], toy))
 }
 
-pub type Air { sight: Sight, present: Toys = 0, flashes: List<Flash> = [] }
-  claim every flash in @flashes { all_can_see(flash, @sight, @present) }
+spec fn Flash.was_seen_by(self, toy: ToyId, sight: Sight) -> Bool {
+  has(sight[@sender], toy) and every scene in @scenes { has(scene.present, toy) }
+}
+
+spec fn Flash.was_jammed_at(self, toy: ToyId, sight: Sight) -> Bool {
+  any scene in @scenes { lights_on(toy, scene.senders, sight) > 1 }
+}
+
+// Whether the frame has been sent to its end, and all that time the toy was on the shelf, in sight
+// of the sender, and lit by nothing else.
+pub spec fn Flash.could_reach(self, toy: ToyId, sight: Sight) -> Bool {
+  @scenes.size == @frame.airtime_ms()
+    and @was_seen_by(toy, sight)
+    and not @was_jammed_at(toy, sight)
+}
+
+// Whether `audience` and `clear` agree with what has happened.
+spec fn Flash.is_accurate(self, sight: Sight, present: Toys) -> Bool {
+  every toy: ToyId {
+    (not has(@audience, toy) or (has(present, toy) and @was_seen_by(toy, sight)))
+      and has(@clear, toy) == (has(@audience, toy) and not @was_jammed_at(toy, sight))
+  }
+}
+
+pub type Air {
+  pub readonly sight: Sight,
+  pub readonly present: Toys = 0,
+  flashes: List<Flash> = [],
+}
+  claim every flash in @flashes { flash.is_accurate(@sight, @present) }
+  claim every flash in @flashes { has(@present, flash.sender) }
 
 pub fn Air.new(sight: Sight) -> Air { Air { sight } }
 
@@ -35,8 +75,12 @@ pub fn Air.remove(edit self, toy: ToyId) {
   var kept = List<Flash>()
   present = @present & ~only(toy)
   for flash in @flashes {
+    invariant every other in kept {
+      other.is_accurate(@sight, present) and has(present, other.sender)
+    }
+
     if flash.sender == toy { continue }
-    prove all_can_see(flash, @sight, @present)
+    prove flash.is_accurate(@sight, @present)
     kept.push(Flash { ..flash, audience: flash.audience & present, clear: flash.clear & present })
   }
 
@@ -47,27 +91,40 @@ pub fn Air.remove(edit self, toy: ToyId) {
 pub fn Air.send(edit self, sender: ToyId, frame: Frame) {
   require has(@present, sender)
 
+  // The frame goes out to every toy that's in sight, and the other frames stay in the air.
+  claim @flashes.size == old @flashes.size + 1 and (old @flashes).is_prefix_of(@flashes)
+  claim @flashes.last() is some(flash)
+    and flash.sender == sender
+    and flash.frame == frame
+    and every toy: ToyId {
+      has(flash.audience, toy) == (has(@present, toy) and has(@sight[sender], toy))
+    }
+
   audience = @sight[sender] & @present
-  @flashes.push(Flash { sender, frame, audience, clear: audience, left_ms: frame.airtime_ms() })
+  left_ms = frame.airtime_ms()
+  @flashes.push(Flash { sender, frame, audience, clear: audience, left_ms, scenes: proof_only([]) })
 }
 
 // Lets a millisecond pass, and returns the flashes that ended in it.
 pub fn Air.tick(edit self) -> List<Flash> {
-  claim every flash in result { all_can_see(flash, @sight, @present) }
+  // Of the toys that stayed in sight of a frame, it's clear to just those where nothing collided.
+  claim every flash in result {
+    every toy: ToyId {
+      has(flash.clear, toy) == (has(flash.audience, toy) and flash.could_reach(toy, @sight))
+    }
+  }
 
   if @flashes.is_empty() { return [] }
 
-  // A sender is dazzled by its own light, so that counts as one of the lights that it sees.
-  var lit_once: Toys = 0, lit_twice: Toys = 0
-  for flash in @flashes {
-    lit = @sight[flash.sender] | only(flash.sender)
-    lit_twice |= lit_once & lit
-    lit_once |= lit
-  }
-
+  spec scene = Scene { present: @present, senders: @flashes.map(flash => flash.sender) }
+  jammed = lit_twice(@flashes, @sight)
   for edit flash in @flashes {
-    flash.clear &= ~lit_twice
-    flash.left_ms -= 1
+    flash = Flash {
+      ..flash,
+      clear: flash.clear & ~jammed,
+      left_ms: flash.left_ms - 1,
+      scenes: proof_only(flash.scenes + [scene]),
+    }
   }
 
   ended = @flashes.filter(flash => flash.left_ms == 0)
@@ -75,11 +132,60 @@ pub fn Air.tick(edit self) -> List<Flash> {
   ended
 }
 
+// A sender is dazzled by its own light, so that counts as one of the lights that it sees.
+fn lit_twice(flashes: [Flash], sight: Sight) -> Toys {
+  claim every toy: ToyId {
+    has(result, toy) == (lights_on(toy, flashes.map(flash => flash.sender), sight) > 1)
+  }
+
+  var once: Toys = 0, twice: Toys = 0
+  for done, flash in flashes {
+    invariant every toy: ToyId {
+      lights = lights_on(toy, flashes.map(each => each.sender)[..done], sight)
+      has(once, toy) == (lights > 0) and has(twice, toy) == (lights > 1)
+    }
+
+    lit = sight[flash.sender] | only(flash.sender)
+    twice |= once & lit
+    once |= lit
+  }
+
+  twice
+}
+
 // Lets every toy in a group see every other.
 pub fn link(edit sight: Sight, group: [ToyId]) {
-  for toy in group {
-    for other in group {
-      if other != toy { sight[toy] |= only(other) }
+  // Sight goes both ways, and only within the group.
+  claim every from: ToyId {
+    every to: ToyId {
+      is_linked = from != to and group.has(from) and group.has(to)
+      has(sight[from], to) == (has((old sight)[from], to) or is_linked)
     }
   }
+
+  for done, toy in group {
+    invariant every from: ToyId {
+      every to: ToyId {
+        is_linked = from != to and group[..done].has(from) and group.has(to)
+        has(sight[from], to) == (has((old sight)[from], to) or is_linked)
+      }
+    }
+
+    sight[toy] |= others_in(group, toy)
+  }
+}
+
+fn others_in(group: [ToyId], toy: ToyId) -> Toys {
+  claim every other: ToyId { has(result, other) == (other != toy and group.has(other)) }
+
+  var others: Toys = 0
+  for done, member in group {
+    invariant every other: ToyId {
+      has(others, other) == (other != toy and group[..done].has(other))
+    }
+
+    if member != toy { others |= only(member) }
+  }
+
+  others
 }
