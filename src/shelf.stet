@@ -1,7 +1,7 @@
 // Runs a plan, a millisecond at a time. Only this module knows the true time.
 import random
-import ./air { Air, has }
-import ./beat { ToyId }
+import ./air { Air, Flash, has }
+import ./beat { ToyId, max_toys }
 import ./diary { Diary }
 import ./frame { Frame }
 import ./plan { Creature, Ms, Plan }
@@ -34,26 +34,23 @@ pub fn perform(plan: Plan, seed: Int) -> List<Diary> uses nothing {
     every note in diary.notes { plan.creatures[at].range.has(note.pitch) }
   }
 
+  // A toy hears nothing but what `deliver` hands it.
+  claim never uses Toy.hear except [deliver]
+
   var places = List.filled_by(plan.creatures.size, at => Place.new(plan.creatures, at, seed))
   var air = Air.new(plan.sight), outgoing = List<(ToyId, Frame)>(), next_move = 0
   for now in 0..plan.end {
     invariant every place in places { place.is_sound(plan.book) }
     invariant every at, place in places { place.diary.range == plan.creatures[at].range }
+    invariant air.sight == plan.sight
+    invariant every at, place in places { has(air.present, u8(at)) == (place.toy is not none) }
 
     for at, edit place in places {
       if place.tick(now, plan.book) is some(frame) { outgoing.push((u8(at), frame)) }
     }
 
     // These are the frames that filled the millisecond before now.
-    for flash in air.tick() {
-      for at, edit place in places {
-        if has(flash.clear, u8(at)) {
-          place.hear(flash.frame, plan.book)
-        } else if has(flash.audience, u8(at)) {
-          place.diary.count_lost(now)
-        }
-      }
-    }
+    for flash in air.tick() { deliver(flash, edit places, plan, now) }
 
     while outgoing.pop() is some((sender, frame)) { air.send(sender, frame) }
 
@@ -74,6 +71,48 @@ pub fn perform(plan: Plan, seed: Int) -> List<Diary> uses nothing {
 
   for edit place in places { place.switch_off(plan.end) }
   places.map(place => place.diary)
+}
+
+// Hands a frame that has ended to the toys that got it clear.
+fn deliver(flash: Flash, edit places: [Place], plan: Plan, now: Ms) {
+  proved require places.size <= max_toys
+  proved require every place in places { place.is_sound(plan.book) }
+
+  // Only a toy that could receive the frame, by the plan's lines of sight, is marked as clear.
+  proved require every toy: ToyId {
+    if has(flash.clear, toy) { flash.could_reach(toy, plan.sight) }
+  }
+
+  // Each of those hears this frame once, and every other toy stays just as it was.
+  claim every at, place in places {
+    before = (old places)[at].toy
+    if has(flash.clear, u8(at)) {
+      before is some(toy) and place.toy == after_hearing(toy, flash.frame, plan.book)
+    } else {
+      place.toy == before
+    }
+  }
+
+  claim every at, place in places {
+    place.is_sound(plan.book) and place.diary.range == (old places)[at].diary.range
+  }
+
+  for at, edit place in places {
+    if has(flash.clear, u8(at)) {
+      place.hear(flash.frame, plan.book)
+    } else if has(flash.audience, u8(at)) {
+      place.diary.count_lost(now)
+    }
+  }
+}
+
+// A claim can't call a method that edits, so it calls this.
+fn after_hearing(toy: Toy, frame: Frame, book: Songbook) -> Toy {
+  proved require toy.is_sound(book)
+
+  var listener = copy toy
+  listener.hear(frame, book)
+  listener
 }
 
 fn Place.new(creatures: [Creature], at: Size, seed: Int) -> Place {

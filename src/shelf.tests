@@ -178,16 +178,9 @@ type Guests = List<Guest> where 1 <= it.size <= 16
 type Octaves = List<FewOctaves> where 1 <= it.size <= 8
 type Flips = List<(u8, u16)> where it.size <= 20
 
-test "after any comings and goings, linked toys settle on one beat and the most parts" (
-  guests: Guests,
-  few: Octaves,
-  flips: Flips,
-  seed: u8,
-) {
-  set_time_limit(120s)
-  octaves = few.map(octave => Octave(octave))
-  voices = guests.map(guest => guest.reach.voice())
-  var plan = plan_for(voices, :open, octaves, 60_000)
+// The guests are all linked. They come and go, and after 25 seconds they're all there to stay.
+fn party(guests: Guests, flips: Flips, octaves: [Octave], end: Ms) -> Plan {
+  var plan = plan_for(guests.map(guest => guest.reach.voice()), :open, octaves, end)
   plan.sight = [0; 16]
   for at, guest in guests {
     plan.creatures[at].clock = guest.clock
@@ -208,6 +201,19 @@ test "after any comings and goings, linked toys settle on one beat and the most 
     if not is_on[place] { plan.move(25_000, :add, u8(place)) }
   }
 
+  plan
+}
+
+test "after any comings and goings, linked toys settle on one beat and the most parts" (
+  guests: Guests,
+  few: Octaves,
+  flips: Flips,
+  seed: u8,
+) {
+  set_time_limit(120s)
+  octaves = few.map(octave => Octave(octave))
+  voices = guests.map(guest => guest.reach.voice())
+  plan = party(guests, flips, octaves, 60_000)
   diaries = perform(plan, seed)
   for diary in diaries { expect_whole_phrases(diary, plan) }
   sung = chord(diaries, 58_000)
@@ -241,4 +247,78 @@ test "a slow toy keeps up, even in a song of the shortest notes" {
   plan.creatures[1].clock = -10_000
   plan.moves[1].at = 3000
   expect perform(plan, 1).all(diary => diary.phrases.size == 100)
+}
+
+// A frame's light lasts until `dark`, which is before its `end` if the sender was taken away.
+data Burst { sender: Size, frame: Frame, start: Int, end: Int, dark: Int }
+
+// Runs a plan with no Air. It logs when each frame was sent, and looks for overlaps when one ends.
+fn perform_plainly(plan: Plan, seed: Int) -> List<Diary> {
+  var places = List.filled_by(plan.creatures.size, at => Place.new(plan.creatures, at, seed))
+  var log = List<Burst>(), added = List.filled(places.size, 0)
+  for now in 0..plan.end {
+    for sender, edit place in places {
+      frame = place.tick(now, plan.book) else continue
+      end = now + (frame.size + 1) / 2
+      log.push(Burst { sender, frame, start: now, end, dark: end })
+    }
+
+    for index, burst in log {
+      if burst.end != now or burst.dark != now { continue }
+      others = log[..index] + log[index + 1..]
+      for at, edit place in places {
+        if place.toy is none or added[at] >= burst.start { continue }
+        if not plan.sees(at, burst.sender) { continue }
+        is_jammed = others.any(other => {
+          max(other.start, burst.start) < min(other.dark, burst.end)
+            and (other.sender == at or plan.sees(at, other.sender))
+        })
+
+        if is_jammed { place.diary.count_lost(now) } else { place.hear(burst.frame, plan.book) }
+      }
+    }
+
+    for move in plan.moves {
+      if move.at != now { continue }
+      if move.action == :add {
+        places[move.place].switch_on(now)
+        added[move.place] = now
+      } else {
+        places[move.place].switch_off(now)
+        for edit burst in log {
+          if burst.sender == move.place { burst.dark = min(burst.dark, now) }
+        }
+      }
+    }
+
+    log.retain(burst => burst.end > now - 10)
+  }
+
+  for edit place in places { place.switch_off(plan.end) }
+  places.map(place => place.diary)
+}
+
+fn Plan.sees(self, toy: Size, sender: Size) -> Bool { (@sight[sender] >> toy) & 1 == 1 }
+
+test "toys hear just what a plain log of the frames says that they could" (
+  guests: Guests,
+  flips: Flips,
+  seed: u8,
+) {
+  set_time_limit(120s)
+  plan = party(guests, flips, [0, -1, 1], 8000)
+  expect perform(plan, seed) == perform_plainly(plan, seed)
+}
+
+// Generated shelves have few collisions, and seldom move a toy in the middle of a frame.
+test "the same goes for a crowd whose toys keep being snatched and put back" {
+  var plan = plan_for([any_note; 16], each(Layout.all), [0; 8], 12_000)
+  for turn in 0..120 {
+    plan.move(4000 + 61 * turn, :remove, u8(turn * 5 % 16))
+    plan.move(4000 + 61 * turn + turn % 3, :add, u8(turn * 5 % 16))
+  }
+
+  diaries = perform(plan, 1)
+  expect diaries.any(diary => diary.lost > 0)
+  expect diaries == perform_plainly(plan, 1)
 }
