@@ -44,6 +44,16 @@ pub type Song {
     }
   }
 
+  // The span is no wider than the tune, so no toy is refused a part that it could sing.
+  claim has_pitch(@phrases, @span.low) and has_pitch(@phrases, @span.high)
+  claim every phrase in @phrases { phrase.sum(note => Int(note.ms)) == @phrase_ms }
+
+spec fn has_pitch(phrases: [Phrase], pitch: Pitch) -> Bool {
+  any phrase in phrases {
+    any note in phrase { note.pitch == pitch }
+  }
+}
+
 pub table Problem | message: Str {
   uneven_phrases  | "the phrases of a round must all be the same length"
   phrase_length   | "a phrase must last from a quarter of a second to a minute"
@@ -68,6 +78,11 @@ fn span_of(phrases: [Phrase]) -> Range? {
 // Whether a voice can reach every note of a part.
 pub fn Song.fits(self, part: Size, voice: Range) -> Bool {
   require part < @parts.size
+  claim result == every phrase in @phrases {
+    every note in phrase {
+      if note.pitch is some(pitch) { voice.low <= pitch + 12 * @parts[part].octave <= voice.high }
+    }
+  }
 
   shift = 12 * @parts[part].octave
   voice.has(@span.low + shift) and voice.has(@span.high + shift)
@@ -85,6 +100,8 @@ pub fn Song.phrase_due(self, part: Size, elapsed: Size) -> u16? {
 
 // The time from the first entry until the last part has finished.
 fn Song.length_ms(self) -> Int {
+  claim every part in @parts { (part.delay + @times * @phrases.size) * @phrase_ms <= result }
+
   var last_delay: Delay = 0
   for part in @parts { last_delay = max(last_delay, part.delay) }
   (last_delay + @times * @phrases.size) * @phrase_ms
@@ -98,6 +115,17 @@ pub fn Track.has(self, position: Position) -> Bool { @start <= position < @end }
 pub type Tracks = List<Track> where 1 <= it.size <= max_loop_ms / pause_ms
 
 pub type Songbook { pub readonly tracks: Tracks, pub readonly loop_ms: LoopMs }
+  // The tracks fill the loop, in order, with no gap or overlap.
+  claim @tracks[0].start == 0 and @tracks[@tracks.size - 1].end == @loop_ms
+  claim every at in 1..@tracks.size { @tracks[at].start == @tracks[at - 1].end }
+  claim every track in @tracks { track.has_room() }
+
+// Whether every part has finished by the end of the track.
+spec fn Track.has_room(self) -> Bool {
+  every part in @song.parts {
+    @start + pause_ms + (part.delay + @song.times * @song.phrases.size) * @song.phrase_ms <= @end
+  }
+}
 
 pub fn Songbook.new(songs: [Song]) -> Songbook {
   require songs.size > 0
@@ -115,6 +143,7 @@ pub fn Songbook.new(songs: [Song]) -> Songbook {
 
 pub fn Songbook.track_at(self, position: Position) -> u16 {
   claim result < @tracks.size
+  claim if position < @loop_ms { @tracks[result].start <= position < @tracks[result].end }
 
   var track = 0
   while track + 1 < @tracks.size and @tracks[track].end <= position { track += 1 }
@@ -123,6 +152,8 @@ pub fn Songbook.track_at(self, position: Position) -> u16 {
 
 // Returns the position that's `ms` further round the loop.
 pub fn later(position: Position, ms: u8, loop_ms: LoopMs) -> Position {
+  claim result == (position + ms) % loop_ms
+
   sum = Int(position) + ms
   Position(if sum < loop_ms { sum } else { sum % loop_ms })
 }
