@@ -97,6 +97,9 @@ pub fn Cast.part_for(self, me: ToyId, voice: Range, song: Song) -> PartIndex? {
     every part in 0..song.parts.size { not song.fits(part, voice) }
   }
 
+  // One that holds a seat sings that part.
+  claim if @seat_of(me, song) is some(part) and song.fits(part, voice) { result == u8(part) }
+
   if @seat_of(me, song) is some(part) and song.fits(part, voice) { return u8(part) }
 
   // Each spare toy starts looking at a different part, so that they spread out.

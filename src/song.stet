@@ -127,6 +127,11 @@ spec fn Track.has_room(self) -> Bool {
   }
 }
 
+pub proof fn tracks_are_in_order(book: Songbook, first: Size, second: Size) {
+  require first < second < book.tracks.size
+  claim book.tracks[first].end <= book.tracks[second].start
+}
+
 pub fn Songbook.new(songs: [Song]) -> Songbook {
   require songs.size > 0
 

@@ -5,7 +5,7 @@ import ./cast { Cast, epoch_ms }
 import ./frame { Frame, Message, decode, encode }
 import ./pitch { Range }
 import ./song { Position, Songbook }
-import ./voice { Voice, boundary_at, carries_on, is_entry }
+import ./voice { Cue, Voice, boundary_at, carries_on, is_entry }
 
 // A toy that's switched on listens for this long, and up to a second more, before it leads.
 const listen_ms = 2000
@@ -31,12 +31,26 @@ pub data Output { change: Change, frame: Frame? }
 pub type Change = same | new_phrase | new_note | silence
 
 pub spec fn Toy.is_sound(self, book: Songbook) -> Bool {
-  @track < book.tracks.size and @voice.is_sound(book) and (@beat is not none or @voice.line is none)
+  if @track >= book.tracks.size or not @voice.is_sound(book) { return false }
+  if @beat is some(beat) { book.tracks[@track].has(beat.position) } else { @voice.line is none }
+}
+
+spec fn Toy.is_wanted(self, book: Songbook, beat: Position) -> Bool {
+  require @track < book.tracks.size
+
+  song = book.tracks[@track].song
+  (any part in 0..song.parts.size { song.fits(part, @voice.range) })
+    and every part in 0..song.parts.size {
+      not song.fits(part, @voice.range) or any phrase: u16 {
+        Cue { track: @track, part: u8(part), phrase }.is_due(book, beat)
+      }
+    }
 }
 
 // Toys must be numbered in order of their top notes, for the parts to be shared out well.
 pub fn Toy.new(id: ToyId, range: Range, seed: Seed) -> Toy {
-  claim result.voice.range == range and result.voice.line is none and result.track == 0
+  claim result.voice.range == range and result.voice.line is none
+  claim result.beat is none and result.track == 0
 
   var toy = Toy { voice: Voice.new(range), noise: seed, id }
   toy.wait_ms = listen_ms + toy.next_noise() % 1000
@@ -49,7 +63,7 @@ pub fn Toy.tick(edit self, book: Songbook) -> Output uses nothing {
   claim @is_sound(book) and @voice.range == old @voice.range
   claim never allocates
 
-  // A phrase that's under way goes on, and any other starts from its top, at a boundary.
+  // A phrase that's under way goes on, and any other is the one that's due, from its top.
   claim if old @voice.line is some(before) {
     after = if result.change == :new_phrase { none } else { @voice.line }
     carries_on(before, after, before.cue.notes(book))
@@ -60,6 +74,9 @@ pub fn Toy.tick(edit self, book: Songbook) -> Output uses nothing {
   claim if result.change == :new_phrase {
     @voice.line is some(line) and @beat is some(beat) and is_entry(line, book, beat.position)
   }
+
+  // A toy doesn't stay silent at a boundary where every part that fits it has a phrase due.
+  claim if @beat is some(beat) and @is_wanted(book, beat.position) { @voice.line is not none }
 
   is_due = @wait_ms == 0
   if is_due { @wait_ms = @next_gap() } else { @wait_ms -= 1 }
@@ -113,6 +130,13 @@ fn Toy.turn_to(edit self, position: Position, book: Songbook) {
 
 fn Toy.sing(edit self, position: Position, book: Songbook) -> Change {
   proved require @is_sound(book)
+
+  // A toy sings the part that its cast gives it.
+  claim if result == :new_phrase {
+    @voice.line is some(line)
+      and line.cue.track == @track
+      and line.cue.part == @cast.part_for(@id, @voice.range, book.tracks[@track].song)
+  }
 
   note_ended = @voice.tick(book, position)
   if @voice.line is not none {

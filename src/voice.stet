@@ -4,7 +4,10 @@
 // can make it skip, repeat or drop a note.
 import ./beat { max_drift_ms }
 import ./pitch { Pitch, Range }
-import ./song { Note, NoteMs, PartIndex, Phrase, Position, Songbook, distance, later, pause_ms }
+import ./song {
+  Note, NoteMs, PartIndex, Phrase, Position, Songbook, distance, later, pause_ms,
+  tracks_are_in_order,
+}
 
 // A toy that reaches a phrase boundary later than this waits for the next one.
 pub const grace_ms = 30
@@ -23,15 +26,18 @@ pub fn Voice.new(range: Range) -> Voice { Voice { range } }
 
 pub fn Cue.notes(self, book: Songbook) -> read Phrase { book.tracks[@track].song.phrases[@phrase] }
 
+spec fn Cue.is_in(self, book: Songbook) -> Bool {
+  @track < book.tracks.size
+    and @part < book.tracks[@track].song.parts.size
+    and @phrase < book.tracks[@track].song.phrases.size
+}
+
 // Whether the voice is silent, or is in a real phrase of a part that fits it.
 pub spec fn Voice.is_sound(self, book: Songbook) -> Bool {
   if @line is not some(line) { return true }
-  if line.cue.track >= book.tracks.size { return false }
-  song = book.tracks[line.cue.track].song
-  line.cue.part < song.parts.size
-    and song.fits(line.cue.part, @range)
-    and line.cue.phrase < song.phrases.size
-    and line.note < song.phrases[line.cue.phrase].size
+  line.cue.is_in(book)
+    and book.tracks[line.cue.track].song.fits(line.cue.part, @range)
+    and line.note < line.cue.notes(book).size
 }
 
 // Returns the pitch that's sounding, or none in a rest or between phrases.
@@ -57,16 +63,76 @@ pub fn boundary_at(book: Songbook, track: u16, position: Position) -> Size? {
   }
 }
 
-// Whether a line is at the very top of a phrase, and the beat is within 30 ms after a boundary.
+// When a cue's phrase starts, on one of its part's laps of the tune. Every part sings the phrases
+// in order from the first, and starts as many phrases late as the user said.
+spec fn Cue.start(self, lap: Int, book: Songbook) -> Int {
+  require @is_in(book)
+
+  track = book.tracks[@track]
+  before = track.song.parts[@part].delay + lap * track.song.phrases.size + @phrase
+  track.start + pause_ms + before * track.song.phrase_ms
+}
+
+// Whether the beat is within 30 ms after a start of this cue.
+pub spec fn Cue.is_due(self, book: Songbook, beat: Position) -> Bool {
+  @is_in(book)
+    and any lap in 0..book.tracks[@track].song.times { 0 <= beat - @start(lap, book) < 30 }
+}
+
+// Whether a line is at the very top of the phrase that's due for its part.
 pub spec fn is_entry(line: Line, book: Songbook, beat: Position) -> Bool {
-  if line.cue.track >= book.tracks.size { return false }
-  track = book.tracks[line.cue.track]
-  if line.cue.phrase >= track.song.phrases.size { return false }
-  since_first = beat - track.start - pause_ms
-  since_first >= 0
-    and since_first % track.song.phrase_ms < 30
+  line.cue.is_due(book, beat)
     and line.note == 0
-    and line.left_ms == track.song.phrases[line.cue.phrase][0].ms
+    and line.left_ms == line.cue.notes(book)[0].ms
+    and 0 <= beat - line.playhead < 30
+}
+
+// Two toys that come in together, by beats less than 200 ms apart, are in the same song. They're as
+// far apart in the tune as their parts' delays say, which is what makes it a round.
+pub proof fn entries_make_a_round(
+  first: Line,
+  first_beat: Position,
+  second: Line,
+  second_beat: Position,
+  book: Songbook,
+) {
+  require is_entry(first, book, first_beat), is_entry(second, book, second_beat)
+  require -200 < first_beat - second_beat < 200
+  claim first.cue.track == second.cue.track
+  claim first.cue.place_in_round(book) == second.cue.place_in_round(book)
+
+  first_turn = turn_of(first.cue, book, first_beat)
+  second_turn = turn_of(second.cue, book, second_beat)
+  if first.cue.track < second.cue.track {
+    tracks_are_in_order(book, first.cue.track, second.cue.track)
+  }
+
+  if second.cue.track < first.cue.track {
+    tracks_are_in_order(book, second.cue.track, first.cue.track)
+  }
+
+  prove first.cue.track == second.cue.track
+  prove first_turn == second_turn
+}
+
+// How many phrases of its song have gone by when a cue is due.
+spec fn turn_of(cue: Cue, book: Songbook, beat: Position) -> Int {
+  require cue.is_due(book, beat)
+
+  spec track = book.tracks[cue.track]
+  claim track.start + pause_ms <= beat < track.end
+  claim 0 <= beat - track.start - pause_ms - result * track.song.phrase_ms < 30
+  claim cue.place_in_round(book) == result % track.song.phrases.size
+
+  (beat - book.tracks[cue.track].start - pause_ms) / book.tracks[cue.track].song.phrase_ms
+}
+
+// The phrase that a part with no delay would be singing along with this cue.
+spec fn Cue.place_in_round(self, book: Songbook) -> Int {
+  require @is_in(book)
+
+  song = book.tracks[@track].song
+  (@phrase + song.parts[@part].delay) % song.phrases.size
 }
 
 // Starts a phrase if this is a boundary and the part has one due. Returns whether it did.
@@ -83,11 +149,19 @@ pub fn Voice.begin(
   proved require book.tracks[track].song.fits(part, @range)
   claim @is_sound(book) and @range == old @range
   claim result == (@line is not none)
-  claim if @line is some(line) { is_entry(line, book, position) }
+  claim if @line is some(line) {
+    line.cue.track == track and line.cue.part == part and is_entry(line, book, position)
+  }
+
+  // It misses no entry.
+  claim result or every phrase: u16 { not Cue { track, part, phrase }.is_due(book, position) }
 
   song = book.tracks[track].song
   elapsed = boundary_at(book, track, position) else return false
   phrase = song.phrase_due(part, elapsed) else return false
+  spec lap = (elapsed - song.parts[part].delay) / song.phrases.size
+  prove 0 <= lap < song.times
+  prove 0 <= position - Cue { track, part, phrase }.start(lap, book) < 30
   @line = Line {
     playhead: u32(elapsed * song.phrase_ms + pause_ms + book.tracks[track].start),
     cue: Cue { track, part, phrase },
