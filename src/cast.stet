@@ -31,7 +31,33 @@ fn Seat.beats(self, other: Seat) -> Bool {
 
 pub data Cast { seats: [Seat; max_parts] = [vacant; max_parts] }
 
+// Whether this cast knows of no other toy than `known` does, in the same seats and no fresher.
+pub spec fn Cast.adds_only(self, me: ToyId, known: Cast) -> Bool {
+  every part, seat in @seats {
+    seat.is_vacant() or seat.holder() == me or seat == known.seats[part]
+  }
+}
+
+pub spec fn Cast.aged(self) -> Cast {
+  var cast = self
+  cast.age()
+  cast
+}
+
+pub spec fn Cast.merged(self, heard: Cast, me: ToyId) -> Cast {
+  var cast = self
+  cast.merge(heard, me)
+  cast
+}
+
 pub fn Cast.age(edit self) {
+  // Every seat gets an epoch nearer to falling vacant.
+  claim every part, seat in @seats {
+    before = (old @seats)[part]
+    seat.life() == max(before.life() - 1, 0)
+      and (seat.is_vacant() or seat.holder() == before.holder())
+  }
+
   for edit seat in @seats {
     seat = if seat.life() > 1 { Seat { bits: seat.bits - 1 } } else { vacant }
   }
@@ -43,6 +69,18 @@ fn Cast.outdates(self, seat: Seat) -> Bool {
 }
 
 pub fn Cast.merge(edit self, heard: Cast, me: ToyId) {
+  // Hearsay invents no holder, and never seats the toy that hears it.
+  claim every part, seat in @seats {
+    seat == vacant
+      or seat == (old @seats)[part]
+      or (seat == heard.seats[part] and seat.holder() != me)
+  }
+
+  // A toy loses its own seat only to a lower number.
+  claim every part, seat in @seats {
+    if (old @seats)[part].is_held_by(me) { not seat.is_vacant() and seat.holder() <= me }
+  }
+
   known = copy self
   for part, edit seat in @seats {
     // A toy knows best where it sits, so it ignores what others say of that.
@@ -60,6 +98,23 @@ fn Cast.seat_of(self, me: ToyId, song: Song) -> Size? {
 
 // Takes a seat, moves to a better one or renews the one that's held.
 pub fn Cast.settle(edit self, me: ToyId, voice: Range, song: Song) {
+  claim @adds_only(me, old self)
+
+  // A toy takes only a seat that fits it, and never from a lower number.
+  claim every part, seat in @seats {
+    before = (old @seats)[part]
+    if seat.is_held_by(me) and not before.is_held_by(me) {
+      part < song.parts.size
+        and song.fits(part, voice)
+        and (before.is_vacant() or before.holder() > me)
+    }
+  }
+
+  // It isn't left without a seat while one that fits it is vacant.
+  claim every part in 0..song.parts.size {
+    if @seats[part].is_vacant() and song.fits(part, voice) { @seat_of(me, song) is not none }
+  }
+
   held = @seat_of(me, song)
   has_vacancy = @seats[..song.parts.size].any(seat => seat.is_vacant())
   wanted = if has_vacancy { @best_seat(me, voice, song, is_seated: held is not none) } else { held }

@@ -2,9 +2,9 @@ import ./air { Sight, link }
 import ./diary { SungPhrase }
 import ./pitch { Range }
 import ./plan { Action, ClockError, Move }
-import ./samples { FewOctaves, Reach, any_note, book_of, most_parts, round }
+import ./samples { FewOctaves, Reach, any_note, book_of, most_parts, round, voice_for }
 import ./song { Note, Octave, Part, Song }
-import ./voice { grace_ms }
+import ./voice { Cue, grace_ms }
 
 type Layout = open | row | star
 
@@ -221,6 +221,62 @@ test "after any comings and goings, linked toys settle on one beat and the most 
   expect parts_in(sung) == most_parts(octaves, voices)
   expect sung.size == voices.count(voice => most_parts(octaves, [voice]) == 1)
   expect sung.is_empty() or is_in_step(sung, 15)
+}
+
+// Returns when the last whole singing of a song ended, if anyone sang it.
+fn last_ending(diaries: [Diary], plan: Plan, track: Size) -> Int? {
+  phrases = diaries.flat_map(diary => diary.phrases.filter(phrase => phrase.cue.track == track))
+  ends = phrases.map(phrase => phrase.span.to).sorted()
+  ends.last_where(end => end < plan.end - 8000 and not ends.any(other => end < other < end + 8000))
+}
+
+test "a group follows its leader into songs with other parts, and covers the most of each" (
+  guests: Guests,
+  few: [Octaves; 2],
+  flips: Flips,
+  seed: u8,
+) {
+  set_time_limit(120s)
+  octaves = few.map(parts => parts.map(octave => Octave(octave)))
+  voices = guests.map(guest => guest.reach.voice())
+  var plan = party(guests, flips, [0], 135_000)
+  plan.book = book_of(octaves.map(parts => round(parts, times: 8)))
+  diaries = perform(plan, seed)
+  for diary in diaries { expect_whole_phrases(diary, plan) }
+  for track, parts in octaves {
+    end = last_ending(diaries, plan, track) else {
+      expect most_parts(parts, voices) == 0
+      continue
+    }
+
+    // Every part has come in by then, and none has finished.
+    sung = chord(diaries, end - 8500)
+    expect leaders(diaries, end) == 1 and is_in_step(sung, 15)
+    expect sung.all(phrase => phrase.cue.track == track)
+    expect parts_in(sung) == most_parts(parts, voices)
+    expect sung.size == voices.count(voice => most_parts(parts, [voice]) == 1)
+  }
+}
+
+// The lowest and the highest toy can't keep their seats from one song to the next.
+test "a trio is recast in each pause, and sings every part of each song whole" (
+  seed: u8,
+  layout: Layout,
+) {
+  var plan = plan_for([voice_for(-1, -1), voice_for(-1, 0), voice_for(0, 1)], layout, [0], 55_000)
+  plan.book = book_of([round([-1, 0, 1]), round([0, -1, -1])])
+  cues = perform(plan, seed).map(diary => diary.phrases.map(phrase => phrase.cue))
+  for turn in 0..4 {
+    var parts = List<u8>()
+    for sung in cues {
+      first = 6 * turn + (sung.find_where(cue => cue.track == 1) else panic("it sings both"))
+      cue = Cue { track: u16(1 - turn % 2), part: sung[first].part, phrase: 0 }
+      expect sung[first..first + 6] == List.filled_by(6, i => Cue { ..cue, phrase: u16(i % 3) })
+      parts.push(cue.part)
+    }
+
+    expect parts.sorted() == [0, 1, 2]
+  }
 }
 
 // Generated shelves are small and brief, so this has the largest, with the worst clocks.

@@ -1,10 +1,10 @@
 // A toy's firmware. It has two inputs, `tick` and `hear`, and can reach nothing but its own state
 // and the songbook.
-import ./beat { Beat, ToyId }
+import ./beat { Beat, ToyId, max_drift_ms }
 import ./cast { Cast, epoch_ms }
 import ./frame { Frame, Message, decode, encode }
 import ./pitch { Range }
-import ./song { Position, Songbook }
+import ./song { Position, Songbook, distance }
 import ./voice { Cue, Voice, boundary_at, carries_on, is_entry }
 
 // A toy that's switched on listens for this long, and up to a second more, before it leads.
@@ -32,7 +32,8 @@ pub type Change = same | new_phrase | new_note | silence
 
 pub spec fn Toy.is_sound(self, book: Songbook) -> Bool {
   if @track >= book.tracks.size or not @voice.is_sound(book) { return false }
-  if @beat is some(beat) { book.tracks[@track].has(beat.position) } else { @voice.line is none }
+  if @beat is not some(beat) { return @voice.line is none and @cast == Cast {} }
+  book.tracks[@track].has(beat.position)
 }
 
 spec fn Toy.is_wanted(self, book: Songbook, beat: Position) -> Bool {
@@ -50,7 +51,7 @@ spec fn Toy.is_wanted(self, book: Songbook, beat: Position) -> Bool {
 // Toys must be numbered in order of their top notes, for the parts to be shared out well.
 pub fn Toy.new(id: ToyId, range: Range, seed: Seed) -> Toy {
   claim result.voice.range == range and result.voice.line is none
-  claim result.beat is none and result.track == 0
+  claim result.beat is none and result.track == 0 and result.cast == Cast {}
 
   var toy = Toy { voice: Voice.new(range), noise: seed, id }
   toy.wait_ms = listen_ms + toy.next_noise() % 1000
@@ -78,6 +79,17 @@ pub fn Toy.tick(edit self, book: Songbook) -> Output uses nothing {
   // A toy doesn't stay silent at a boundary where every part that fits it has a phrase due.
   claim if @beat is some(beat) and @is_wanted(book, beat.position) { @voice.line is not none }
 
+  // No other toy's seat is carried into a new song, and each gets older in a new epoch.
+  claim if @track != old @track {
+    @cast.adds_only(@id, Cast {})
+  } else if old @beat is some(before)
+      and @beat is some(beat)
+      and not in_one_epoch(before.position, beat.position) {
+    @cast.adds_only(@id, (old @cast).aged())
+  } else {
+    @cast.adds_only(@id, old @cast)
+  }
+
   is_due = @wait_ms == 0
   if is_due { @wait_ms = @next_gap() } else { @wait_ms -= 1 }
   if is_due and @beat is none { @beat = Beat.lead(@id) }
@@ -104,6 +116,16 @@ pub fn Toy.hear(edit self, frame: Frame, book: Songbook) uses nothing {
   // No message can start, stop or disturb a phrase.
   claim @voice == old @voice
 
+  // A toy forgets its cast when it turns to another song or jumps to another beat. It takes in the
+  // frame's cast just when that's of the song and the epoch that the toy is now in.
+  claim if @beat is some(beat) {
+    message = decode(frame)
+    sent_at = message.news.position
+    known = if @carries_on_from(old self, book) { old @cast } else { Cast {} }
+    is_timely = book.tracks[@track].has(sent_at) and in_one_epoch(sent_at, beat.position)
+    @cast == if is_timely { known.merged(message.cast, @id) } else { known }
+  }
+
   Message { news, cast } = decode(frame)
   if edit @beat is some(beat) {
     if beat.hear(news, frame.airtime_ms(), book.loop_ms) == :jumped { @cast = Cast {} }
@@ -119,6 +141,18 @@ pub fn Toy.hear(edit self, frame: Frame, book: Songbook) uses nothing {
   if book.tracks[@track].has(news.position) and news.position / epoch_ms == position / epoch_ms {
     @cast.merge(cast, @id)
   }
+}
+
+spec fn in_one_epoch(first: Position, second: Position) -> Bool {
+  first / epoch_ms == second / epoch_ms
+}
+
+// Whether a toy is in the same song as it was, and its beat has moved by no more than drift.
+spec fn Toy.carries_on_from(self, before: Toy, book: Songbook) -> Bool {
+  @track == before.track
+    and before.beat is some(was)
+    and @beat is some(beat)
+    and distance(was.position, beat.position, book.loop_ms).abs() <= max_drift_ms
 }
 
 // Turns to the song that's at this position. A new song has to be cast afresh.
@@ -137,6 +171,8 @@ fn Toy.sing(edit self, position: Position, book: Songbook) -> Change {
       and line.cue.track == @track
       and line.cue.part == @cast.part_for(@id, @voice.range, book.tracks[@track].song)
   }
+
+  claim @cast.adds_only(@id, old @cast)
 
   note_ended = @voice.tick(book, position)
   if @voice.line is not none {

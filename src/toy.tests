@@ -1,5 +1,6 @@
 import bytes
 import ./beat { News }
+import ./cast { Seat, vacant }
 import ./samples { any_note, book_of, round, voice_for }
 
 const book = book_of([round([0, -1]), round([1], times: 1)])
@@ -46,6 +47,49 @@ test "a toy that fits no part of a song sits it out, and still passes on the bea
 
   expect 24 <= sent <= 72
   expect toy.entries(5000) == [11_000, 12_000, 13_000]
+}
+
+// A frame from the given leader, in which toy 9 holds each of these seats.
+fn roll_call(leader: ToyId, position: Position, seats: [Size]) -> Frame {
+  var cast = Cast {}
+  for part in seats { cast.seats[part] = Seat { bits: 0x97 } }
+  encode(Message { news: News { leader, age: 0, position }, cast })
+}
+
+// Toy 5, which fits no part, following toy 3 and knowing that toy 9 has the first seat.
+fn onlooker(position: Position) -> Toy {
+  var toy = Toy.new(5, voice_for(-2, -2), 1)
+  toy.hear(roll_call(3, position, [0]), book)
+  toy
+}
+
+fn Toy.seats_known(self) -> List<Int> {
+  List.filled_by(8, part => part).filter(part => @cast.seats[part] != vacant)
+}
+
+// The first song ends at 9000, which is in the epoch from 8192 to 9215.
+test "a toy forgets its cast when it reaches the next song" {
+  var toy = onlooker(8990)
+  _ = toy.entries(6)
+  expect toy.seats_known() == [0]
+  _ = toy.entries(1)
+  expect toy.seats_known() == []
+}
+
+test "what a toy keeps of its own cast and of a frame's" {
+  (position, leader, sent_at, seats) = each(
+    (8500, 7, 8600, [0, 1][..]),  // the same song and epoch
+    (8500, 7, 9100, [0][..]),     // another song, in the same epoch
+    (8500, 7, 8191, [0][..]),     // another epoch, in the same song
+    (8500, 1, 8550, [0, 1][..]),  // a new leader, on nearly the same beat
+    (8500, 1, 4000, [1][..]),     // a jump within the song
+    (8950, 1, 9010, [1][..]),     // a nudge into the next song
+    (8950, 1, 8999, [0][..0]),    // the next song began while the frame was in the air
+  )
+
+  var toy = onlooker(u32(position))
+  toy.hear(roll_call(u8(leader), u32(sent_at), [1]), book)
+  expect toy.seats_known() == seats
 }
 
 test "no frame makes a toy panic or leave its range" (frames: List<(Frame, u8, Bool)>) {
