@@ -44,20 +44,37 @@ pub type Correction = ignored | nudged | jumped
 // Starts the songs from the top, with this toy leading.
 pub fn Beat.lead(me: ToyId) -> Beat { Beat { position: 0, leader: me } }
 
+// Whether news is of a place in the songs, and isn't yet stale when it arrives.
+pub spec fn News.is_usable(self, airtime: u8, loop_ms: LoopMs) -> Bool {
+  @position < loop_ms and @age * age_step_ms + airtime < stale_ms
+}
+
 // Picks up the beat from news that took `airtime` to arrive. Returns none if it's stale.
 pub fn Beat.follow(news: News, airtime: u8, loop_ms: LoopMs) -> Beat? {
+  claim (result is not none) == news.is_usable(airtime, loop_ms)
+  claim if result is some(beat) {
+    beat.leader == news.leader and beat.position == (news.position + airtime) % loop_ms
+  }
+
   if news.position >= loop_ms { return none }
   age = try AgeMs.of(Int(news.age) * age_step_ms + airtime)
   Beat { position: later(news.position, airtime, loop_ms), age, leader: news.leader }
 }
 
 pub fn Beat.news(self) -> News {
+  // Passing news on never makes it fresher.
+  claim result.age * age_step_ms >= @age
+  claim result.leader == @leader and result.position == @position
+
   News { leader: @leader, age: u8(Int(@age).ceil_div(age_step_ms)), position: @position }
 }
 
 pub fn Beat.tick(edit self, me: ToyId, loop_ms: LoopMs) {
   // A follower's news gets older on each tick, until the follower takes over.
   claim @leader == me or (@leader == old @leader and @age == old @age + 1)
+
+  // It never takes over early.
+  claim if old @age + 1 < stale_ms { @leader == old @leader }
 
   sum = Int(@fraction) + one_ms + @trim
   @fraction = u16(sum % one_ms)
@@ -81,6 +98,14 @@ pub fn Beat.hear(edit self, news: News, airtime: u8, loop_ms: LoopMs) -> Correct
   } else {
     @leader == news.leader and @age >= news.age * age_step_ms
   }
+
+  // Usable news of a lower-numbered leader always wins, and so does fresher news of the same one.
+  claim if news.is_usable(airtime, loop_ms) {
+    is_fresher = news.leader == old @leader and news.age * age_step_ms + airtime < old @age
+    (result != :ignored) == (news.leader < old @leader or is_fresher)
+  }
+
+  claim result == :ignored or @position == (news.position + airtime) % loop_ms
 
   heard = Beat.follow(news, airtime, loop_ms) else return :ignored
   is_fresher = heard.leader == @leader and heard.age < @age

@@ -4,7 +4,7 @@ import ./air { Air, Flash, has }
 import ./beat { ToyId, max_toys }
 import ./diary { Diary }
 import ./frame { Frame }
-import ./plan { Creature, Ms, Plan }
+import ./plan { Creature, Creatures, Ms, Plan }
 import ./song { Songbook }
 import ./toy { Toy }
 
@@ -117,6 +117,7 @@ fn after_hearing(toy: Toy, frame: Frame, book: Songbook) -> Toy {
 
 fn Place.new(creatures: [Creature], at: Size, seed: Int) -> Place {
   claim result.toy is none and result.diary.range == creatures[at].range
+  claim result.id == serial_number(creatures, at)
 
   // Each creature draws its own random numbers, so that one can't affect another through them.
   var rng = random.stream(seed, at)
@@ -130,6 +131,27 @@ fn serial_number(creatures: [Creature], at: Size) -> ToyId {
   top = creatures[at].range.high
   lower = creatures.count(other => other.range.high < top)
   u8(lower + creatures[..at].count(other => other.range.high == top))
+}
+
+// No two toys share a number, and the deeper voice has the lower one.
+pub proof fn deeper_voices_come_first(creatures: Creatures, deeper: Size, higher: Size) {
+  require deeper < creatures.size, higher < creatures.size
+  require (creatures[deeper].range.high, deeper) < (creatures[higher].range.high, higher)
+  claim serial_number(creatures, deeper) < serial_number(creatures, higher)
+
+  top = creatures[deeper].range.high
+  next_top = creatures[higher].range.high
+  ties_before = creatures[..deeper].count(other => other.range.high == top)
+  prove every end in deeper + 1..creatures.size + 1 {
+    ties_before < creatures[..end].count(other => other.range.high == top)
+  }
+
+  if top < next_top {
+    prove ties_before < creatures.count(other => other.range.high == top)
+    prove creatures.count(other => other.range.high < top)
+        + creatures.count(other => other.range.high == top)
+      <= creatures.count(other => other.range.high < next_top)
+  }
 }
 
 // A toy remembers nothing from its last time on the shelf.

@@ -128,6 +128,17 @@ test "two groups merge when a toy is put between them" (seed: u8) {
   for diary in diaries { expect_whole_phrases(diary, plan) }
 }
 
+test "when two leaders meet, the deeper voice wins, or else the first" (seed: u8) {
+  (first_top, last_top, winner) = each((79, 67, 2), (67, 79, 0), (67, 67, 0))
+  voices = [Range { low: 12, high: u8(first_top) }, any_note, Range { low: 60, high: u8(last_top) }]
+  var plan = plan_for(voices, :row, [0], 10_000)
+  _ = plan.moves.remove(1)
+  plan.move(5000, :add, 1)
+  diaries = perform(plan, seed)
+  expect leaders(diaries, 4999) == 2
+  expect leaders(diaries, 9000) == 1 and leaders(diaries[winner..=winner], 9000) == 1
+}
+
 fn is_in_step(chord: [SungPhrase], within_ms: Int) -> Bool {
   is_in_canon(chord) and spread_ms(chord) <= within_ms
 }

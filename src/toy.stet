@@ -90,6 +90,11 @@ pub fn Toy.tick(edit self, book: Songbook) -> Output uses nothing {
     @cast.adds_only(@id, old @cast)
   }
 
+  // A frame says just what its sender believes.
+  claim if result.frame is some(frame) {
+    @beat is some(beat) and decode(frame) == Message { news: beat.news(), cast: @cast }
+  }
+
   is_due = @wait_ms == 0
   if is_due { @wait_ms = @next_gap() } else { @wait_ms -= 1 }
   if is_due and @beat is none { @beat = Beat.lead(@id) }
@@ -116,14 +121,22 @@ pub fn Toy.hear(edit self, frame: Frame, book: Songbook) uses nothing {
   // No message can start, stop or disturb a phrase.
   claim @voice == old @voice
 
+  // A toy that has no leader, or a higher-numbered one, takes up the frame's leader and its beat.
+  spec sent = decode(frame).news
+  claim if sent.is_usable(frame.airtime_ms(), book.loop_ms)
+      and (old @beat is not some(before) or sent.leader < before.leader) {
+    @beat is some(beat)
+      and beat.leader == sent.leader
+      and beat.position == (sent.position + frame.airtime_ms()) % book.loop_ms
+  }
+
   // A toy forgets its cast when it turns to another song or jumps to another beat. It takes in the
   // frame's cast just when that's of the song and the epoch that the toy is now in.
   claim if @beat is some(beat) {
-    message = decode(frame)
-    sent_at = message.news.position
     known = if @carries_on_from(old self, book) { old @cast } else { Cast {} }
-    is_timely = book.tracks[@track].has(sent_at) and in_one_epoch(sent_at, beat.position)
-    @cast == if is_timely { known.merged(message.cast, @id) } else { known }
+    is_timely =
+      book.tracks[@track].has(sent.position) and in_one_epoch(sent.position, beat.position)
+    @cast == if is_timely { known.merged(decode(frame).cast, @id) } else { known }
   }
 
   Message { news, cast } = decode(frame)
