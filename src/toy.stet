@@ -30,12 +30,14 @@ pub data Output { change: Change, frame: Frame? }
 
 pub type Change = same | new_phrase | new_note | silence
 
+// Whether the toy is turned to the song that its beat is in, or is still listening.
 pub spec fn Toy.is_sound(self, book: Songbook) -> Bool {
   if @track >= book.tracks.size or not @voice.is_sound(book) { return false }
   if @beat is not some(beat) { return @voice.line is none and @cast == Cast {} }
   book.tracks[@track].has(beat.position)
 }
 
+// Whether some part fits the toy, and every one that does has a phrase due.
 spec fn Toy.is_wanted(self, book: Songbook, beat: Position) -> Bool {
   require @track < book.tracks.size
 
@@ -74,6 +76,15 @@ pub fn Toy.tick(edit self, book: Songbook) -> Output uses nothing {
 
   claim if result.change == :new_phrase {
     @voice.line is some(line) and @beat is some(beat) and is_entry(line, book, beat.position)
+  }
+
+  // Every change of note is reported, so that none is missing from the sound.
+  claim match result.change {
+    :same => @voice.line?.note == (old @voice.line)?.note
+    :new_note =>
+      @voice.line is some(line) and old @voice.line is some(before) and line.note != before.note
+    :silence => @voice.line is none and old @voice.line is not none
+    :new_phrase => true
   }
 
   // A toy doesn't stay silent at a boundary where every part that fits it has a phrase due.

@@ -109,7 +109,7 @@ test "no frame makes a toy panic or leave its range" (frames: List<(Frame, u8, B
 }
 
 // The allocator rounds a single value up, so this measures many.
-test "a toy's state fits in five dozen bytes" {
-  size = bytes.memory_size(List.filled(1000, Toy.new(0, any_note, 1))) else panic("it's plain")
-  expect size <= 1000 * 60
+test "a toy's state fits in 56 bytes" {
+  size = bytes.memory_size(List.filled(4096, Toy.new(0, any_note, 1))) else panic("it's plain")
+  expect size / 4096 <= 56
 }

@@ -47,6 +47,14 @@ pub fn Voice.pitch(self, book: Songbook) -> Pitch? {
   // A toy never sings a note outside its range.
   claim if result is some(pitch) { @range.low <= pitch <= @range.high }
 
+  // It sings the written note, in its part's octave.
+  claim if @line is some(line) and line.cue.notes(book)[line.note].pitch is some(written) {
+    octave = book.tracks[line.cue.track].song.parts[line.cue.part].octave
+    result is some(pitch) and pitch == written + 12 * octave
+  } else {
+    result is none
+  }
+
   line = try @line
   written = try line.cue.notes(book)[line.note].pitch
   u8(12 * book.tracks[line.cue.track].song.parts[line.cue.part].octave + written)
