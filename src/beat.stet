@@ -21,6 +21,9 @@ pub data News { leader: ToyId, age: AgeSteps, position: Position }
 const one_ms = 1 << 16
 const max_trim = one_ms * 3 / 100
 
+// The slowest clock, at -1%, can be trimmed to keep up with the fastest.
+claim (one_ms + max_trim) * 99 >= one_ms * 101
+
 // News comes about every 250 ms, so this corrects a sixteenth of the rate's error each time. A
 // higher gain would amplify jitter along a row of toys.
 const trim_per_ms = 16
@@ -73,8 +76,9 @@ pub fn Beat.tick(edit self, me: ToyId, loop_ms: LoopMs) {
   // A follower's news gets older on each tick, until the follower takes over.
   claim @leader == me or (@leader == old @leader and @age == old @age + 1)
 
-  // It never takes over early.
+  // It never takes over early, and taking over doesn't change the group's rate.
   claim if old @age + 1 < stale_ms { @leader == old @leader }
+  claim @trim == old @trim
 
   sum = Int(@fraction) + one_ms + @trim
   @fraction = u16(sum % one_ms)
@@ -106,6 +110,10 @@ pub fn Beat.hear(edit self, news: News, airtime: u8, loop_ms: LoopMs) -> Correct
   }
 
   claim result == :ignored or @position == (news.position + airtime) % loop_ms
+
+  // A move of more than 100 ms is a jump, which says nothing about the rate.
+  claim (result == :jumped) == (distance(old @position, @position, loop_ms).abs() > 100)
+  claim if result == :jumped { @trim == old @trim }
 
   heard = Beat.follow(news, airtime, loop_ms) else return :ignored
   is_fresher = heard.leader == @leader and heard.age < @age

@@ -75,6 +75,13 @@ test "toys that can't see each other drift apart, and those that can don't" {
   expect (lengths[0] - lengths[1]).abs() / 10 == if can_see { 0 } else { 160 }
 }
 
+test "a clock that the plan leaves out is up to half a percent fast or slow" {
+  plan = plan_for([any_note; 16], :open, [0], 0)
+  clocks =
+    List.filled_by(20, seed => perform(plan, seed).map(diary => diary.clock)).join([]).sorted()
+  expect -5000 <= clocks[0] < -4500 and 4500 < clocks[clocks.size - 1] <= 5000
+}
+
 fn Plan.move(edit self, at: Ms, action: Action, place: ToyId) {
   @moves.push(Move { at, action, place })
 }

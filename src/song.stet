@@ -165,6 +165,10 @@ pub fn later(position: Position, ms: u8, loop_ms: LoopMs) -> Position {
 
 // Returns how far `target` is ahead of `position`, by the shorter way round the loop.
 pub fn distance(position: Position, target: Position, loop_ms: LoopMs) -> Int {
+  claim if position < loop_ms and target < loop_ms {
+    (position + result + loop_ms) % loop_ms == target and 2 * result.abs() <= loop_ms
+  }
+
   ahead = Int(target) - Int(position)
   if 2 * ahead > loop_ms {
     ahead - loop_ms

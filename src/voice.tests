@@ -31,7 +31,7 @@ test "a phrase is sung as written, in the part's octave" {
 }
 
 test "a voice that's a little out ends on the beat" {
-  offset = each(-40, -1, 1, 40)
+  offset = each(-55, -40, -1, 1, 40, 55)
   var voice = Voice.new(any_note)
   expect voice.begin(book, 0, 0, 3000)
   expect voice.play(ticks => 3000 + ticks + offset).sum(note => note.1) == 1000 - offset
