@@ -27,6 +27,10 @@ test "a toy with a wide range makes way for one with a narrow range" {
   expect settled([none, 1], 1, voice_for(-1, 0), [-1, 0]) == cast_of([1, none])
 }
 
+test "a toy that moves down takes a vacant seat before a held one" {
+  expect settled([5, none, 1], 1, any_note, [-1, -1, 0]) == cast_of([5, 1, none])
+}
+
 test "a spare toy doubles a part that fits it" {
   song = round([0, 1, 0])
   expect cast_of([1, 2, 3]).part_for(4, voice_for(0, 0), song) == 2

@@ -45,6 +45,12 @@ test "with no sight lines everyone sees everyone, and with any, only those named
   expect parse(least + "sight A").sight[..2] == [0, 0]
 }
 
+test "moves at the same time keep the file's order, even at the very end" {
+  moves = parse(least + "at 10 remove A\nat 10 add B A\nat 10 remove B").moves
+  expect moves.map(move => "{move.at} {move.action} {move.place}")
+    == ["0 add 0", "10000 remove 0", "10000 add 1", "10000 add 0", "10000 remove 1"]
+}
+
 test "a file from Windows reads the same" {
   expect parse("\u{feff}" + sample.replace("\n", "\r\n")) == parse(sample)
 }

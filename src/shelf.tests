@@ -65,6 +65,22 @@ test "four toys elect a leader, and sing a round in four parts" (seed: u8, layou
   expect parts_in(sung) == 4 and is_in_canon(sung) and spread_ms(sung) <= 8
 }
 
+// In `round`, each part is a phrase behind the one before.
+test "parts come in as late as the user says, in any order" (seed: u8) {
+  delays = [4, 0, 2]
+  parts = List.filled_by(3, i => Part { name: "part{i}", delay: delays[i], octave: i - 1 })
+  song = Song.new("Staggered", round([0]).phrases, parts, 2)
+  voices = [voice_for(-1, -1), voice_for(0, 0), voice_for(1, 1)]
+  diaries = perform(Plan { ..plan_for(voices, :open, [0], 30_000), book: book_of([song]) }, seed)
+  top = diaries[1].phrases[6].span.from
+  for part, diary in diaries {
+    for turn, phrase in diary.phrases[6..12] {
+      expect phrase.cue == Cue { track: 0, part: u8(part), phrase: u16(turn % 3) }
+      expect (phrase.span.from - top + 500) / 1000 == delays[part] + turn
+    }
+  }
+}
+
 test "toys that can't see each other drift apart, and those that can don't" {
   can_see = each(false, true)
   var plan = plan_for([any_note; 2], :open, [0], 100_000)
