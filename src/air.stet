@@ -114,6 +114,12 @@ pub fn Air.tick(edit self) -> List<Flash> {
     }
   }
 
+  claim every flash in result {
+    every toy: ToyId {
+      if has(flash.clear, toy) { has(@present, toy) }
+    }
+  }
+
   if @flashes.is_empty() { return [] }
 
   spec scene = Scene { present: @present, senders: @flashes.map(flash => flash.sender) }

@@ -83,6 +83,11 @@ fn deliver(flash: Flash, edit places: [Place], plan: Plan, now: Ms) {
     if has(flash.clear, toy) { flash.could_reach(toy, plan.sight) }
   }
 
+  // The air and the shelf agree that those toys are there.
+  proved require every at, place in places {
+    if has(flash.clear, u8(at)) { place.toy is not none }
+  }
+
   // Each of those hears this frame once, and every other toy stays just as it was.
   claim every at, place in places {
     before = (old places)[at].toy
