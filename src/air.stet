@@ -68,10 +68,20 @@ pub type Air {
 
 pub fn Air.new(sight: Sight) -> Air { Air { sight } }
 
-pub fn Air.add(edit self, toy: ToyId) { @present |= only(toy) }
+pub fn Air.add(edit self, toy: ToyId) {
+  claim every other: ToyId {
+    has(@present, other) == (other == toy or has(old @present, other))
+  }
+
+  @present |= only(toy)
+}
 
 // Takes a toy away, which cuts off whatever it was sending or receiving.
 pub fn Air.remove(edit self, toy: ToyId) {
+  claim every other: ToyId {
+    has(@present, other) == (other != toy and has(old @present, other))
+  }
+
   var kept = List<Flash>()
   present = @present & ~only(toy)
   for flash in @flashes {
@@ -185,11 +195,7 @@ fn others_in(group: [ToyId], toy: ToyId) -> Toys {
   claim every other: ToyId { has(result, other) == (other != toy and group.has(other)) }
 
   var others: Toys = 0
-  for done, member in group {
-    invariant every other: ToyId {
-      has(others, other) == (other != toy and group[..done].has(other))
-    }
-
+  for member in group {
     if member != toy { others |= only(member) }
   }
 

@@ -137,6 +137,9 @@ pub fn Songbook.new(songs: [Song]) -> Songbook {
 
   var tracks = List<Track>(), start = 0
   for song in songs {
+    // Each track takes at least its pause, so there can't be too many.
+    invariant tracks.size * pause_ms <= start <= max_loop_ms
+
     end = start + pause_ms + song.length_ms()
     if end > max_loop_ms { fail Problem.too_long }
     tracks.push(Track { song, start: Position(start), end })
