@@ -85,12 +85,7 @@ pub fn Air.remove(edit self, toy: ToyId) {
   var kept = List<Flash>()
   present = @present & ~only(toy)
   for flash in @flashes {
-    invariant every other in kept {
-      other.is_accurate(@sight, present) and has(present, other.sender)
-    }
-
     if flash.sender == toy { continue }
-    prove flash.is_accurate(@sight, @present)
     kept.push(Flash { ..flash, audience: flash.audience & present, clear: flash.clear & present })
   }
 

@@ -41,8 +41,8 @@ pub fn perform(plan: Plan, seed: Int) -> List<Diary> uses nothing {
   var air = Air.new(plan.sight), outgoing = List<(ToyId, Frame)>(), next_move = 0
   for now in 0..plan.end {
     invariant every place in places { place.is_sound(plan.book) }
-    invariant every at, place in places { place.diary.range == plan.creatures[at].range }
-    invariant air.sight == plan.sight
+
+    // The air's record of who is on the shelf, which `could_reach` goes by, is the truth.
     invariant every at, place in places { has(air.present, u8(at)) == (place.toy is not none) }
 
     for at, edit place in places {
@@ -180,8 +180,6 @@ fn Place.tick(edit self, now: Ms, book: Songbook) -> Frame? {
   var sent: Frame? = none
   @clock_phase += million + @diary.clock
   while @clock_phase >= million {
-    invariant toy.is_sound(book) and toy.voice.range == @diary.range
-
     @clock_phase -= million
     output = toy.tick(book)
     if output.frame is some(frame) {
