@@ -38,6 +38,13 @@ pub spec fn Cast.adds_only(self, me: ToyId, known: Cast) -> Bool {
   }
 }
 
+// Whether any seat that this toy holds is for one of the song's parts, and fits it.
+pub spec fn Cast.suits(self, me: ToyId, voice: Range, song: Song) -> Bool {
+  every part, seat in @seats {
+    if seat.is_held_by(me) { part < song.parts.size and song.fits(part, voice) }
+  }
+}
+
 pub spec fn Cast.aged(self) -> Cast {
   var cast = self
   cast.age()

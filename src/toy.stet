@@ -30,11 +30,13 @@ pub data Output { change: Change, frame: Frame? }
 
 pub type Change = same | new_phrase | new_note | silence
 
-// Whether the toy is turned to the song that its beat is in, or is still listening.
+// Whether the toy is still listening, or is turned to the song that its beat is in, and holds no
+// seat there that doesn't fit it.
 pub spec fn Toy.is_sound(self, book: Songbook) -> Bool {
   if @track >= book.tracks.size or not @voice.is_sound(book) { return false }
   if @beat is not some(beat) { return @voice.line is none and @cast == Cast {} }
-  book.tracks[@track].has(beat.position)
+  track = book.tracks[@track]
+  track.has(beat.position) and @cast.suits(@id, @voice.range, track.song)
 }
 
 // Whether some part fits the toy, and every one that does has a phrase due.
@@ -187,7 +189,7 @@ fn Toy.turn_to(edit self, position: Position, book: Songbook) {
 }
 
 fn Toy.sing(edit self, position: Position, book: Songbook) -> Change {
-  proved require @is_sound(book)
+  proved require @is_sound(book) and @beat?.position == position
 
   // A toy sings the part that its cast gives it.
   claim if result == :new_phrase {
@@ -196,7 +198,7 @@ fn Toy.sing(edit self, position: Position, book: Songbook) -> Change {
       and line.cue.part == @cast.part_for(@id, @voice.range, book.tracks[@track].song)
   }
 
-  claim @cast.adds_only(@id, old @cast)
+  claim @is_sound(book) and @cast.adds_only(@id, old @cast)
 
   note_ended = @voice.tick(book, position)
   if @voice.line is not none {
