@@ -56,7 +56,9 @@ pub spec fn News.is_usable(self, airtime: u8, loop_ms: LoopMs) -> Bool {
 pub fn Beat.follow(news: News, airtime: u8, loop_ms: LoopMs) -> Beat? {
   claim (result is not none) == news.is_usable(airtime, loop_ms)
   claim if result is some(beat) {
-    beat.leader == news.leader and beat.position == (news.position + airtime) % loop_ms
+    beat.leader == news.leader
+      and beat.position == (news.position + airtime) % loop_ms
+      and beat.age >= news.age * age_step_ms
   }
 
   if news.position >= loop_ms { return none }
@@ -70,6 +72,18 @@ pub fn Beat.news(self) -> News {
   claim result.leader == @leader and result.position == @position
 
   News { leader: @leader, age: u8(Int(@age).ceil_div(age_step_ms)), position: @position }
+}
+
+pub spec fn Beat.after_tick(self, me: ToyId, loop_ms: LoopMs) -> Beat {
+  var beat = self
+  beat.tick(me, loop_ms)
+  beat
+}
+
+pub spec fn Beat.after_news(self, news: News, airtime: u8, loop_ms: LoopMs) -> Beat {
+  var beat = self
+  _ = beat.hear(news, airtime, loop_ms)
+  beat
 }
 
 pub fn Beat.tick(edit self, me: ToyId, loop_ms: LoopMs) {

@@ -103,6 +103,9 @@ pub fn Toy.tick(edit self, book: Songbook) -> Output uses nothing {
     @cast.adds_only(@id, old @cast)
   }
 
+  // The beat gets each tick, so its claims hold of the toy.
+  claim if old @beat is some(before) { @beat == before.after_tick(@id, book.loop_ms) }
+
   // A frame says just what its sender believes.
   claim if result.frame is some(frame) {
     @beat is some(beat) and decode(frame) == Message { news: beat.news(), cast: @cast }
@@ -142,6 +145,14 @@ pub fn Toy.hear(edit self, frame: Frame, book: Songbook) uses nothing {
       and beat.leader == sent.leader
       and beat.position == (sent.position + frame.airtime_ms()) % book.loop_ms
   }
+
+  // The beat gets all news, so its claims hold of the toy.
+  claim @beat
+    == if old @beat is some(before) {
+      before.after_news(sent, frame.airtime_ms(), book.loop_ms)
+    } else {
+      Beat.follow(sent, frame.airtime_ms(), book.loop_ms)
+    }
 
   // A toy forgets its cast when it turns to another song or jumps to another beat. It takes in the
   // frame's cast just when that's of the song and the epoch that the toy is now in.
