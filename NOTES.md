@@ -7,7 +7,7 @@
 
 ## Rules that must always hold
 1. A toy never sings a note outside its range.
-2. A toy only joins in at the start of a phrase.
+2. A toy only joins in at the start of a phrase, and sings the one that's due for its part.
 3. A toy that stays on the shelf finishes the phrase that it began, whatever happens to the leader.
 4. A toy acts only on messages that it could receive: from a toy in sight, with no collision, while it was on the shelf.
 5. Toys that are linked by lines of sight end up with one leader and one beat, despite their clocks.
@@ -23,6 +23,7 @@
 - A toy that's alone, or whose part comes in late, waits in silence for that entry. A song that nobody can sing still takes its time.
 - A toy that fits no part still passes on the beat, and can lead.
 - The others take about seven seconds to notice that a removed toy's part is free, and fill it at a boundary after that.
+- Each song is cast afresh. The pause before it is usually enough, but a part can go unsung for the first second or two, and for over ten where toys can't all see one another. A short song may end first.
 - A toy changes part only between phrases, and picks the new part up wherever that part has got to.
 - A clock's error affects a toy's timing, but not its tuning. The group sings at about the rate of its first leader's clock.
 - Moves at the same time happen in the file's order. Adding a toy that's there, removing one that isn't, or a move after the end is a mistake.

@@ -54,13 +54,21 @@ A toy (src/toy.stet) has 56 bytes of state, the songs in ROM, and only integers.
 - **The parts** (src/cast.stet). Each message says who holds each part. While one is vacant, toys shift about so as to cover as many as their ranges allow. Spare toys double a part.
 
 ## What's proved
-- No note that's handed to the sound or the charts is outside its toy's range.
-- A toy starts a phrase only from its first note, and within 30 ms after a phrase boundary by its own idea of the beat.
-- A phrase only moves forward, with no note skipped or repeated, and pauses for at most one tick in sixteen. No message changes a toy's voice. So a toy that's left on the shelf finishes its phrase, whatever the leader does.
-- A frame is delivered only to toys that are on the shelf and in sight of its sender, and it decodes to what was encoded.
-- A toy's code allocates nothing, and can't reach a clock, a file or anything else outside.
+- **Range.** No note that's handed to the sound or the charts is outside its toy's range. A part counts as fitting a toy just when the toy can reach all of its notes, and a toy never holds or sings one that doesn't fit.
+- **Joining in.** A toy starts only the phrase that's due for its part, from its first note, and within 30 ms after the boundary by its own idea of the beat. So two toys that come in by beats less than 200 ms apart are in the same song, and as far apart in the tune as their parts' delays say. A toy isn't silent at a boundary where some part fits it, and all that do have a phrase due. That the toys' beats agree is only tested.
+- **Finishing.** A phrase only moves forward, with each note at its written pitch in the part's octave and none skipped or repeated, and pauses for at most one tick in sixteen. No message changes a toy's voice. So a toy that keeps ticking finishes its phrase, whatever the leader does. That the shelf keeps it ticking until it's removed is only tested.
+- **Hearing.** A toy hears a frame only if, in every millisecond of it, the toy was on the shelf, in sight of the sender, not sending, and lit by no other frame. Nothing else in a run can make a toy hear. A frame says just what its sender believes, and decodes to what was encoded. That each frame goes into the air at the right time, under its sender's name, and comes out once, is only tested.
+- **Each step of the election.** A toy takes up the leader and the beat of any valid news, not yet stale, that names a lower-numbered leader than its own. No news replaces its leader with a higher-numbered one, and none gets fresher by being passed on. A follower takes over when its news goes stale, and no sooner. The numbers that the shelf works out for the toys are all different, and go up from the deepest voice. That each toy is switched on with its own number is only tested.
+- **Each step of the casting.** A toy forgets who sings what when it jumps to another beat, and carries no other toy's seat into another song. It takes in a frame's cast just when that's of the song and the epoch (about a second) that it's in. It never takes a seat from a lower number, and when it looks for one, it doesn't go without while one that fits is vacant.
+- **The firmware.** A toy's code allocates nothing, and can't reach a clock, a file or anything else outside.
+
+The proofs start from the plan that was read from the file, and stop at the diaries that the outputs are made from. They don't say that a run can't panic.
 
 ## What's only tested
-- Collisions, against a plain model, and that toys out of sight make no difference.
-- That linked toys do sing, and settle on one leader, on entries within 15 ms of each other and on as many parts as a full search can cover. This is tried on generated shelves where toys come and go. Sixteen toys in a crowd, a row and a star also keep their leader and parts for nine hours. It rests on chance, since any message can collide.
+- That those steps get anywhere: linked toys do sing, and settle on one leader, on entries within 15 ms of each other and on as many parts as a full search can cover. This is tried on generated shelves where toys come and go, with one song, and with two that have different parts. Sixteen toys in a crowd, a row and a star also keep their leader and parts for nine hours. It rests on chance, since any message can collide.
+- That a toy hears every frame that it could, and that toys come and go when the file says. Whole runs are compared with a plain log of the frames. Also that toys out of sight make no difference.
+- That a diary has every note and phrase that its toy sang, at the right time.
 - The size of a toy's state, reading the file, and the sound and charts themselves.
+
+## What's checked as it runs
+Indexes and arithmetic that the compiler couldn't prove safe are checked as the program runs, and so is the rule that only a toy on the shelf sends. A failed check stops the run, with exit code 101.
