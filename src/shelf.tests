@@ -91,6 +91,14 @@ test "toys that can't see each other drift apart, and those that can don't" {
   expect (lengths[0] - lengths[1]).abs() / 10 == if can_see { 0 } else { 160 }
 }
 
+// With these seeds, both toys are switched on with the same noise.
+test "twins with the same clock find each other" {
+  var plan = plan_for([any_note; 2], :open, [0, 0], 20_000)
+  for edit creature in plan.creatures { creature.clock = 0 }
+  diaries = perform(plan, each(31_038, 96_984))
+  expect leaders(diaries, 18_000) == 1 and parts_in(chord(diaries, 18_000)) == 2
+}
+
 test "a clock that the plan leaves out is up to half a percent fast or slow" {
   plan = plan_for([any_note; 16], :open, [0], 0)
   clocks =
