@@ -49,6 +49,36 @@ test "a toy that fits no part of a song sits it out, and still passes on the bea
   expect toy.entries(5000) == [11_000, 12_000, 13_000]
 }
 
+// Returns the ticks at which a toy starts its next frames.
+fn Toy.sending_times(edit self, count: Int) -> List<Int> {
+  var times = List<Int>(), now = 0
+  while times.size < count {
+    if @tick(book).frame is not none { times.push(now) }
+    now += 1
+  }
+
+  times
+}
+
+type Lag = u16 where it <= 6
+
+// Toys can come to be in the same state at the same moment, by chance, and clocks can be equal.
+// Only their numbers are sure to differ. A frame lasts up to 6 ms.
+test "however alike two toys are, most of their frames don't overlap" (
+  seed: Seed,
+  first_id: ToyId,
+  other_id: ToyId,
+  ticks_before: u16,
+  lag: Lag,
+) {
+  var first = Toy.new(first_id, any_note, seed)
+  _ = first.entries(ticks_before % 5000)
+  id = if other_id == first_id { (other_id + 1) % 16 } else { other_id }
+  var second = Toy { ..first, id, wait_ms: first.wait_ms + lag }
+  others = second.sending_times(40)
+  expect first.sending_times(40).count(at => others.any(other => (at - other).abs() <= 6)) < 20
+}
+
 // A frame from the given leader, in which toy 9 holds each of these seats.
 fn roll_call(leader: ToyId, position: Position, seats: [Size]) -> Frame {
   var cast = Cast {}
