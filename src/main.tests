@@ -25,14 +25,14 @@ test "it prints who sang what" with scenarios {
       0:00.0 to 0:07.0  on the shelf
       0:02.3 to 0:07.0  leads
       0:04.3 to 0:07.0  Steps, high: 3 phrases from no. 1, cut off
-      messages: 20 sent, 14 received, 0 lost to collisions
+      messages: 20 sent, 15 received, 0 lost to collisions
 
     Bo (C3-C4, clock -0.50%)
       0:03.0 to 0:15.0  on the shelf
       0:05.3 to 0:09.3  Steps, low: 4 phrases from no. 1
       0:13.3 to 0:15.0  Steps, low: 2 phrases from no. 1, cut off
-      0:14.0 to 0:15.0  leads
-      messages: 45 sent, 16 received, 0 lost to collisions
+      0:13.8 to 0:15.0  leads
+      messages: 46 sent, 17 received, 0 lost to collisions
 
     No toy has the range for Steps, sky.
     """

@@ -13,6 +13,10 @@ const listen_ms = 2000
 // Messages are from one to three of these apart, at random, so two toys don't keep colliding.
 const gap_ms = 125
 
+// Two toys can happen on the same noise, so each shifts its gaps by this much times its number.
+// That's over twice the longest frame, which is enough to part two frames that overlapped.
+const stagger_ms = 13
+
 pub type Seed = u16 where it != 0
 
 pub type Toy {
@@ -227,7 +231,9 @@ fn Toy.sing(edit self, position: Position, book: Songbook) -> Change {
   if note_ended { :silence } else { :same }
 }
 
-fn Toy.next_gap(edit self) -> u16 { gap_ms + @next_noise() % (2 * gap_ms) }
+fn Toy.next_gap(edit self) -> u16 {
+  u16(gap_ms + (Int(@next_noise()) + stagger_ms * Int(@id)) % (2 * gap_ms))
+}
 
 // A 16-bit xorshift generator.
 fn Toy.next_noise(edit self) -> u16 {
