@@ -1,4 +1,5 @@
 // These tests run the real main on a simulated machine.
+import file_details
 import server/scenarios { CommandResult, read_file, read_file_bytes, run_command }
 
 const duet = """
@@ -81,5 +82,13 @@ test "an output can't overwrite the shelf file, or the other output" with scenar
     expect run_command("duet --chart duet").exit_code == 2
     expect run_command("duet --chart out --sound ./out").exit_code == 2
     expect read_file("duet") == duet and read_file("out") is none
+  })
+}
+
+test "the sound can't overwrite a new chart through a link" with scenarios {
+  with_tool(() => {
+    file_details.make_symlink("out", "latest")
+    expect run_command("duet --chart out --sound latest")
+      == CommandResult { exit_code: 2, stderr: "shelf: --chart and --sound are one file\n" }
   })
 }
