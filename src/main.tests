@@ -1,6 +1,8 @@
 // These tests run the real main on a simulated machine.
 import file_details
-import server/scenarios { CommandResult, read_file, read_file_bytes, run_command }
+import server/scenarios {
+  CommandResult, main_host, read_file, read_file_bytes, run_command, write_file,
+}
 
 const duet = """
   song Steps
@@ -90,5 +92,42 @@ test "the sound can't overwrite a new chart through a link" with scenarios {
     file_details.make_symlink("out", "latest")
     expect run_command("duet --chart out --sound latest")
       == CommandResult { exit_code: 2, stderr: "shelf: --chart and --sound are one file\n" }
+  })
+}
+
+// Each name comes with the file that it leads to, on a disk that ignores case.
+const aliases: List<(Text, Text)> = [
+  ("duet", "duet"),
+  ("to_duet", "duet"),
+  ("a", "a"),
+  ("A", "a"),
+  ("here/a", "a"),
+  ("to_a", "a"),
+  ("to_to_a", "a"),
+  ("to_b", "b"),
+]
+
+test "whatever the outputs are called, both are written or the run is refused" with scenarios {
+  (chart_name, chart_file) = aliases[each(0..aliases.size)]
+  (sound_name, sound_file) = aliases[each(0..aliases.size)]
+  exists = each(false, true)
+  with_tool(() => {
+    main_host().edit_disk(disk => { disk.ignores_case = true })
+    file_details.make_symlink(".", "here")
+    file_details.make_symlink("duet", "to_duet")
+    file_details.make_symlink("a", "to_a")
+    file_details.make_symlink("to_a", "to_to_a")
+    file_details.make_symlink("b", "to_b")
+    if exists { write_file("a", "old") }
+
+    exit_code = run_command("duet --chart {chart_name} --sound {sound_name}").exit_code
+    expect read_file("duet") == duet
+    if Set.of([chart_file[..], sound_file[..], "duet"]).size == 3 {
+      expect exit_code == 0
+      expect read_file_bytes(chart_file)?.starts_with("<svg") == true
+      expect read_file_bytes(sound_file)?.starts_with("RIFF") == true
+    } else {
+      expect exit_code == 2 and (not exists or read_file("a") == "old")
+    }
   })
 }
