@@ -23,6 +23,8 @@ Options is cli.Cli { file as "FILE" }
 // Each case holds the message for the user.
 type Failure = mistake(Text) | read_failed(Text) | bad_output(Text) | write_failed(Text)
 
+const outputs_clash = "--chart and --sound are one file"
+
 fn run(options: Options) {
   text = io.read_text(options.file.path()) catch e { fail Failure.read_failed("{e}") }
   plan = script.parse(text) catch mistake {
@@ -38,7 +40,7 @@ fn run(options: Options) {
   chart_path = options.chart?.path()
   if chart_path is some(path) {
     keep_apart(path, options.file.path(), "--chart is the shelf file")
-    if sound_path is some(other) { keep_apart(path, other, "--chart and --sound are one file") }
+    if sound_path is some(other) { keep_apart(path, other, outputs_clash) }
   }
 
   diaries = shelf.perform(plan, options.seed)
@@ -49,6 +51,8 @@ fn run(options: Options) {
   }
 
   if sound_path is some(path) {
+    // A link, or a disk that ignores case, can hide a clash until the chart exists.
+    if chart_path is some(other) { keep_apart(other, path, outputs_clash) }
     io.save_with(path, add => sound.write(diaries, plan.end, add)) catch e {
       fail Failure.write_failed("{e}")
     }

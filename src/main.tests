@@ -124,10 +124,10 @@ test "whatever the outputs are called, both are written or the run is refused" w
     expect read_file("duet") == duet
     if Set.of([chart_file[..], sound_file[..], "duet"]).size == 3 {
       expect exit_code == 0
-      expect read_file_bytes(chart_file)?.starts_with("<svg") == true
-      expect read_file_bytes(sound_file)?.starts_with("RIFF") == true
+      expect io.read("./{chart_file}").starts_with("<svg")
+      expect io.read("./{sound_file}").starts_with("RIFF")
     } else {
-      expect exit_code == 2 and (not exists or read_file("a") == "old")
+      expect exit_code == 2 and (not exists or io.read_text("a") == "old")
     }
   })
 }
