@@ -32,6 +32,12 @@ assert sound.getnchannels() == 2 and sound.getnframes() == 106 * sound.getframer
 xml.dom.minidom.parse("nursery.svg")
 '
 
+# The shelf file can come from a pipe, as with <(command).
+cat "$examples/nursery.shelf" |
+  expect_exit 0 "$PROGRAM" /dev/fd/3 --sound piped.wav --chart piped.svg 3<&0 < /dev/null
+cmp piped.wav nursery.wav
+cmp piped.svg nursery.svg
+
 expect_exit 2 "$PROGRAM" missing
 expect_text err 'no such file or folder'
 
