@@ -23,8 +23,6 @@ Options is cli.Cli { file as "FILE" }
 // Each case holds the message for the user.
 type Failure = mistake(Text) | read_failed(Text) | bad_output(Text) | write_failed(Text)
 
-const outputs_clash = "--chart and --sound are one file"
-
 fn run(options: Options) {
   text = io.read_text(options.file.path()) catch e { fail Failure.read_failed("{e}") }
   plan = script.parse(text) catch mistake {
@@ -33,15 +31,10 @@ fn run(options: Options) {
   }
 
   sound_path = options.sound?.path()
-  if sound_path is some(path) {
-    keep_apart(path, options.file.path(), "--sound is the shelf file")
-  }
-
   chart_path = options.chart?.path()
-  if chart_path is some(path) {
-    keep_apart(path, options.file.path(), "--chart is the shelf file")
-    if sound_path is some(other) { keep_apart(path, other, outputs_clash) }
-  }
+  protect_shelf_file(options.file.path(), sound_path, "--sound")
+  protect_shelf_file(options.file.path(), chart_path, "--chart")
+  keep_apart(chart_path, sound_path)
 
   diaries = shelf.perform(plan, options.seed)
   if chart_path is some(path) {
@@ -52,7 +45,7 @@ fn run(options: Options) {
 
   if sound_path is some(path) {
     // A link, or a disk that ignores case, can hide a clash until the chart exists.
-    if chart_path is some(other) { keep_apart(other, path, outputs_clash) }
+    keep_apart(chart_path, sound_path)
     io.save_with(path, add => sound.write(diaries, plan.end, add)) catch e {
       fail Failure.write_failed("{e}")
     }
@@ -67,13 +60,20 @@ fn run(options: Options) {
   }
 }
 
-// Refuses an output that would overwrite another of the command's files.
-fn keep_apart(output: Path, other: Path, message: Str) {
-  is_same = (io.is_same_file(output, other) or io.is_within(output, other)) catch e {
+fn protect_shelf_file(file: Path, output: Path?, option: Str) {
+  path = output else return
+  is_same = io.is_same_file(path, file) catch e { fail Failure.write_failed("{e}") }
+  if is_same { fail Failure.bad_output("{option} is the shelf file") }
+}
+
+// Refuses outputs that are one file. If it doesn't exist yet, only their names can be compared.
+fn keep_apart(chart_path: Path?, sound_path: Path?) {
+  (some(first), some(second)) = (chart_path, sound_path) else return
+  is_same = (io.is_same_file(first, second) or io.is_within(first, second)) catch e {
     fail Failure.write_failed("{e}")
   }
 
-  if is_same { fail Failure.bad_output(message) }
+  if is_same { fail Failure.bad_output("--chart and --sound are one file") }
 }
 
 fn report_error(exit_code: u8, message: Str) -> u8 {
