@@ -1,4 +1,6 @@
 import ./samples { book_of, round }
+import ./script
+import ./shelf
 
 fn sung(from: Int, part: u8, phrase: u16) -> SungPhrase {
   cue = Cue { track: 0, part, phrase }
@@ -11,4 +13,23 @@ test "a run ends at a gap, a change of part or a jump in the tune" {
   expect runs([sung(0, 0, 1), sung(1003, 0, 2), sung(2003, 0, 0)], book) == [(0, 3)]
   second = each(sung(2000, 0, 1), sung(1000, 1, 1), sung(1000, 0, 2))
   expect runs([sung(0, 0, 0), second], book) == [(0, 1), (1, 2)]
+}
+
+test "a phrase is reported as cut off, even if its toy is back for the next one" {
+  plan = script.parse("""
+    song Steps
+      times 20
+      phrase C4 D4
+      phrase E4 F4
+      part all
+    toy Pip C4-C5 clock 0%
+    toy Bo C4-C5 clock 0%
+    at 3 add Bo
+    at 10.7 remove Bo
+    at 10.7 add Bo
+    end 15
+    """)
+  report = text(plan, shelf.perform(plan, 17))
+  expect report.contains("0:04.8 to 0:10.7  Steps, all: 6 phrases from no. 1, cut off")
+  expect report.contains("0:10.8 to 0:15.0  Steps, all: 5 phrases from no. 1, cut off")
 }
