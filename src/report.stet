@@ -38,6 +38,13 @@ fn section(creature: Creature, diary: Diary, book: Songbook) -> Text {
 
 // Returns where each unbroken run of one part starts and ends in the list.
 pub fn runs(phrases: [SungPhrase], book: Songbook) -> List<(Int, Int)> {
+  // Each phrase is in exactly one run.
+  claim (result.first()?.0 else 0) == 0 and (result.last()?.1 else 0) == phrases.size
+  claim every at in 1..result.size { result[at].0 == result[at - 1].1 }
+
+  // A run is told by its ends, so it mustn't hide a cut-off phrase, or a change of song or part.
+  claim every run in result { is_unbroken(phrases, run.0, run.1) }
+
   var found = List<(Int, Int)>(), start = 0
   for end in 1..=phrases.size {
     if end < phrases.size and follows(phrases[end - 1], phrases[end], book) { continue }
@@ -46,6 +53,14 @@ pub fn runs(phrases: [SungPhrase], book: Songbook) -> List<(Int, Int)> {
   }
 
   found
+}
+
+spec fn is_unbroken(phrases: [SungPhrase], start: Int, end: Int) -> Bool {
+  0 <= start < end <= phrases.size and every at in start + 1..end {
+    phrases[at - 1].is_finished
+      and phrases[at].cue.track == phrases[start].cue.track
+      and phrases[at].cue.part == phrases[start].cue.part
+  }
 }
 
 fn follows(last: SungPhrase, next: SungPhrase, book: Songbook) -> Bool {
