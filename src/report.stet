@@ -65,7 +65,8 @@ spec fn is_unbroken(phrases: [SungPhrase], start: Int, end: Int) -> Bool {
 
 fn follows(last: SungPhrase, next: SungPhrase, book: Songbook) -> Bool {
   phrase_count = book.tracks[last.cue.track].song.phrases.size
-  next.cue == Cue { ..last.cue, phrase: u16((last.cue.phrase + 1) % phrase_count) }
+  last.is_finished
+    and next.cue == Cue { ..last.cue, phrase: u16((last.cue.phrase + 1) % phrase_count) }
     and next.span.from - last.span.to < breath_ms
 }
 
