@@ -88,6 +88,19 @@ pub fn Cast.merge(edit self, heard: Cast, me: ToyId) {
     if (old @seats)[part].is_held_by(me) { not seat.is_vacant() and seat.holder() <= me }
   }
 
+  // Word of another toy's seat is taken in, unless that toy has been heard from since, or a lower
+  // number has the seat.
+  claim every part, seat in @seats {
+    word = heard.seats[part]
+    is_latest = every other in old @seats {
+      other.holder() != word.holder() or other.life() <= word.life()
+    }
+
+    if not word.is_vacant() and word.holder() != me and is_latest {
+      seat == word or (not seat.is_vacant() and seat.holder() < word.holder())
+    }
+  }
+
   known = copy self
   for part, edit seat in @seats {
     // A toy knows best where it sits, so it ignores what others say of that.
