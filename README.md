@@ -58,7 +58,7 @@ A toy (src/toy.stet) has 56 bytes of state, the songs in ROM, and only integers.
 - **Joining in.** A toy starts only the phrase that's due for its part, from its first note, and within 30 ms after the boundary by its own idea of the beat. So two toys that come in by beats less than 200 ms apart are in the same song, and as far apart in the tune as their parts' delays say. A toy isn't silent at a boundary where some part fits it, and all that do have a phrase due. That the toys' beats agree is only tested.
 - **Finishing.** A phrase only moves forward, with each note at its written pitch in the part's octave and none skipped or repeated, and pauses for at most one tick in sixteen. No message changes a toy's voice. So a toy that keeps ticking finishes its phrase, whatever the leader does. That the shelf keeps it ticking until it's removed is only tested.
 - **Hearing.** A toy hears a frame only if, in every millisecond of it, the toy was on the shelf, in sight of the sender, not sending, and lit by no other frame. Nothing else in a run can make a toy hear. A frame says just what its sender believes, and decodes to what was encoded. That each frame goes into the air at the right time, under its sender's name, and comes out once, is only tested.
-- **Each step of the election.** A toy takes up the leader and the beat of any valid news, not yet stale, that names a lower-numbered leader than its own. No news replaces its leader with a higher-numbered one, and none gets fresher by being passed on. A follower takes over when its news goes stale, and no sooner. The numbers that the shelf works out for the toys are all different, and go up from the deepest voice. That each toy is switched on with its own number is only tested.
+- **Each step of the election.** A toy takes up the leader and the beat of any valid news, not yet stale, that names a lower-numbered leader than its own. No news replaces its leader with a higher-numbered one, and none gets fresher by being passed on. A follower takes over when its news goes stale, and no sooner. The toys' numbers are all different, and go up from the deepest voice, and a toy always has its own.
 - **Each step of the casting.** A toy forgets who sings what when it jumps to another beat, and carries no other toy's seat into another song. It takes in a frame's cast just when that's of the song and the epoch (about a second) that it's in. It never takes a seat from a lower number, and when it looks for one, it doesn't go without while one that fits is vacant.
 - **The firmware.** A toy's code allocates nothing, and can't reach a clock, a file or anything else outside.
 

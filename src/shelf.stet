@@ -23,7 +23,8 @@ type Place {
 }
 
 spec fn Place.is_sound(self, book: Songbook) -> Bool {
-  if @toy is some(toy) { toy.is_sound(book) and toy.voice.range == @diary.range } else { true }
+  if @toy is not some(toy) { return true }
+  toy.is_sound(book) and toy.id == @id and toy.voice.range == @diary.range
 }
 
 // Returns a diary for each of the plan's creatures.
@@ -41,6 +42,9 @@ pub fn perform(plan: Plan, seed: Int) -> List<Diary> uses nothing {
   var air = Air.new(plan.sight), outgoing = List<(ToyId, Frame)>(), next_move = 0
   for now in 0..plan.end {
     invariant every place in places { place.is_sound(plan.book) }
+
+    // Each toy has its own creature's number, however often it's put back.
+    invariant every at, place in places { place.id == serial_number(plan.creatures, at) }
 
     // The air's record of who is on the shelf, which `could_reach` goes by, is the truth.
     invariant every at, place in places { has(air.present, u8(at)) == (place.toy is not none) }

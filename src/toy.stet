@@ -26,7 +26,7 @@ pub type Toy {
   track: u16 = 0,
   wait_ms: u16 = 0,  // until its next message
   noise: u16,
-  id: ToyId,
+  pub readonly id: ToyId,
 }
 
 // What a toy does in one tick.
@@ -58,8 +58,9 @@ spec fn Toy.is_wanted(self, book: Songbook, beat: Position) -> Bool {
 
 // Toys must be numbered in order of their top notes, for the parts to be shared out well.
 pub fn Toy.new(id: ToyId, range: Range, seed: Seed) -> Toy {
-  claim result.voice.range == range and result.voice.line is none
+  claim result.id == id and result.voice.range == range and result.voice.line is none
   claim result.beat is none and result.track == 0 and result.cast == Cast {}
+  claim never allocates
 
   var toy = Toy { voice: Voice.new(range), noise: seed, id }
   toy.wait_ms = listen_ms + toy.next_noise() % 1000
