@@ -4,6 +4,10 @@
 - **What makes a part high or low?** Everyone in a round sings the same tune, so here a part is that tune with a late entry and an octave, and the user gives both. A toy never changes the octave to suit itself.
 - **Does a toy that's removed finish its phrase?** No: it's switched off and falls silent at once, even if it's the leader. It's the toys that stay who finish theirs.
 - **How many is "several"?** Up to 16, since a message has four bits for a toy's number.
+- **Must every part be sung from a song's first phrase?** No: each song is cast afresh, and the two-second pause isn't always enough. With eight toys and eight parts, a phrase is missed in 3% of songs in a row, or 30% if all the parts come in at once, and in far fewer on an open shelf. A very short song can end with a part unsung. A longer pause would help, at the cost of more silence.
+- **Should the tempo stay with the first leader's clock?** It's only passed from leader to leader, so many quick takeovers can leave it 2% off, which is more than any clock. The toys stay together. A new leader could go back to its own clock instead, but then each takeover would change the tempo.
+- **Is a second `tempo` or `times` in a song a mistake?** No: the last one counts, for the whole song. So a tempo change between phrases, or a `tempo` above its own `song` line, retimes the phrases before it with no warning. It could be refused, as a second `end` is.
+- **May toys be numbered in advance?** They are, by their top notes, as if at the factory, and the casting relies on it. So declaring another toy, even out of sight, can change when the others send and which parts they sing.
 
 ## Rules that must always hold
 1. A toy never sings a note outside its range.
@@ -16,15 +20,17 @@
 
 ## Other rules that a user would notice
 - Sight goes both ways, and doesn't change during a run.
-- A toy that's put back remembers nothing.
+- A toy that's put back remembers nothing. A leader that's back before it's missed hears so from the others, and leads again, by its own clock.
 - A newcomer that hears a group follows its leader, however deep its own voice is.
 - "The deeper voice" is the one with the lower top note, or else the one that's declared first.
 - When two groups meet, the losing leader's toys finish their phrases in the old time, and then jump to the winner's place in the songs.
 - A toy that's alone, or whose part comes in late, waits in silence for that entry. A song that nobody can sing still takes its time.
 - A toy that fits no part still passes on the beat, and can lead.
 - The others take about seven seconds to notice that a removed toy's part is free, and fill it at a boundary after that.
-- Each song is cast afresh. The pause before it is usually enough, but a part can go unsung for the first second or two, and for over ten where toys can't all see one another. A short song may end first.
+- If the leader goes in a group's first few seconds, the others may drift far enough to sit out a phrase.
+- A shelf with only one song keeps its cast each time round.
 - A toy changes part only between phrases, and picks the new part up wherever that part has got to.
-- A clock's error affects a toy's timing, but not its tuning. The group sings at about the rate of its first leader's clock.
+- A clock's error affects a toy's timing, but not its tuning. The group sings at its first leader's rate, and each later leader keeps what it had learned of that.
 - Moves at the same time happen in the file's order. Adding a toy that's there, removing one that isn't, or a move after the end is a mistake.
-- An output replaces a file of that name, unless it's the shelf file or the other output.
+- An output replaces a file of that name, unless it's the shelf file or the other output. If the two only turn out to be one file once the chart is written, the chart stays and the run is refused.
+- An output can't be a pipe, or any device but /dev/null.

@@ -59,16 +59,18 @@ A toy (src/toy.stet) has 56 bytes of state, the songs in ROM, and only integers.
 - **Finishing.** A phrase only moves forward, with each note at its written pitch in the part's octave and none skipped or repeated, and pauses for at most one tick in sixteen. No message changes a toy's voice. So a toy that keeps ticking finishes its phrase, whatever the leader does. That the shelf keeps it ticking until it's removed is only tested.
 - **Hearing.** A toy hears a frame only if, in every millisecond of it, the toy was on the shelf, in sight of the sender, not sending, and lit by no other frame. Nothing else in a run can make a toy hear. A frame says just what its sender believes, and decodes to what was encoded. That each frame goes into the air at the right time, under its sender's name, and comes out once, is only tested.
 - **Each step of the election.** A toy takes up the leader and the beat of any valid news, not yet stale, that names a lower-numbered leader than its own. No news replaces its leader with a higher-numbered one, and none gets fresher by being passed on. A follower takes over when its news goes stale, and no sooner. The toys' numbers are all different, and go up from the deepest voice, and a toy always has its own.
-- **Each step of the casting.** A toy forgets who sings what when it jumps to another beat, and carries no other toy's seat into another song. It takes in a frame's cast just when that's of the song and the epoch (about a second) that it's in. It never takes a seat from a lower number, and when it looks for one, it doesn't go without while one that fits is vacant.
+- **Each step of the casting.** A toy forgets who sings what when it jumps to another beat, and carries no other toy's seat into another song. It takes in a frame's cast just when that's of the song and the epoch (about a second) that it's in. It then believes each other toy's seat, unless it has later word of that toy, or knows of a lower number in the seat. It never takes a seat from a lower number, and when it looks for one, it doesn't go without while one that fits is vacant.
+- **Runs of phrases.** Where the report and the chart group a toy's phrases, each is in exactly one group. A group has one song and one part, and only its last phrase can be cut off.
 - **The firmware.** A toy's code allocates nothing, and can't reach a clock, a file or anything else outside.
 
-The proofs start from the plan that was read from the file, and stop at the diaries that the outputs are made from. They don't say that a run can't panic.
+The proofs start from the plan that was read from the file, and apart from those groups, they stop at the diaries that the outputs are made from. They don't say that a run can't panic.
 
 ## What's only tested
-- That those steps get anywhere: linked toys do sing, and settle on one leader, on entries within 15 ms of each other and on as many parts as a full search can cover. This is tried on generated shelves where toys come and go, with one song, and with two that have different parts. Sixteen toys in a crowd, a row and a star also keep their leader and parts for nine hours. It rests on chance, since any message can collide.
-- That a toy hears every frame that it could, and that toys come and go when the file says. Whole runs are compared with a plain log of the frames. Also that toys out of sight make no difference.
+- That those steps get anywhere: linked toys do sing, and settle on one leader, on entries within 15 ms of each other and on as many parts as a full search can cover. This is tried on generated shelves where toys come and go, with one song, and with two that have different parts. Sixteen toys in a crowd, a row and a star also keep their leader and parts for nine hours, though now and then a row that long comes in as much as 25 ms apart. It rests on chance, since any message can collide.
+- That two toys don't keep colliding, however alike they are.
+- That a toy hears every frame that it could, and that toys come and go when the file says. Whole runs are compared with a plain log of the frames. Also that it makes no difference whether the toys that are out of sight are on the shelf.
 - That a diary has every note and phrase that its toy sang, at the right time.
-- The size of a toy's state, reading the file, and the sound and charts themselves.
+- The size of a toy's state, reading the file, the sound and charts themselves, and that no output replaces the shelf file or the other output.
 
 ## What's checked as it runs
 Indexes and arithmetic that the compiler couldn't prove safe are checked as the program runs, and so is the rule that only a toy on the shelf sends. A failed check stops the run, with exit code 101.
