@@ -1,13 +1,7 @@
 # Notes
 
 ## Open questions about the spec
-- **What makes a part high or low?** Everyone in a round sings the same tune, so here a part is that tune with a late entry and an octave, and the user gives both. A toy never changes the octave to suit itself.
-- **Does a toy that's removed finish its phrase?** No: it's switched off and falls silent at once, even if it's the leader. It's the toys that stay who finish theirs.
-- **How many is "several"?** Up to 16, since a message has four bits for a toy's number.
-- **Must every part be sung from a song's first phrase?** No: each song is cast afresh, and the two-second pause isn't always enough. With eight toys and eight parts, a phrase is missed in 3% of songs in a row, or 30% if all the parts come in at once, and in far fewer on an open shelf. A very short song can end with a part unsung. A longer pause would help, at the cost of more silence.
-- **Should the tempo stay with the first leader's clock?** It's only passed from leader to leader, so many quick takeovers can leave it 2% off, which is more than any clock. The toys stay together. A new leader could go back to its own clock instead, but then each takeover would change the tempo.
 - **Is a second `tempo` or `times` in a song a mistake?** No: the last one counts, for the whole song. So a tempo change between phrases, or a `tempo` above its own `song` line, retimes the phrases before it with no warning. It could be refused, as a second `end` is.
-- **May toys be numbered in advance?** They are, by their top notes, as if at the factory, and the casting relies on it. So declaring another toy, even out of sight, can change when the others send and which parts they sing.
 
 ## Rules that must always hold
 1. A toy never sings a note outside its range.
@@ -19,6 +13,11 @@
 7. A toy has a few dozen bytes of state, and its messages are tiny.
 
 ## Other rules that a user would notice
+- Everyone in a round sings the same tune, so a part is that tune with a late entry and an octave, and the user gives both. A toy never changes the octave to suit itself.
+- A toy that's removed is switched off and falls silent at once, even if it's the leader. It's the toys that stay who finish their phrases.
+- There can be up to 16 toys, since a message has four bits for a toy's number.
+- Toys are numbered in advance, by their top notes, as if at the factory, and the casting relies on it. So declaring another toy, even out of sight, can change when the others send and which parts they sing.
+- Each song is cast afresh, and the two-second pause isn't always enough. With eight toys and eight parts, a phrase is missed in 3% of songs in a row, or 30% if all the parts come in at once, and in far fewer on an open shelf. A very short song can end with a part unsung.
 - Sight goes both ways, and doesn't change during a run.
 - A toy that's put back remembers nothing. A leader that's back before it's missed hears so from the others, and leads again, by its own clock.
 - A newcomer that hears a group follows its leader, however deep its own voice is.
@@ -30,7 +29,7 @@
 - If the leader goes in a group's first few seconds, the others may drift far enough to sit out a phrase.
 - A shelf with only one song keeps its cast each time round.
 - A toy changes part only between phrases, and picks the new part up wherever that part has got to.
-- A clock's error affects a toy's timing, but not its tuning. The group sings at its first leader's rate, and each later leader keeps what it had learned of that.
+- A clock's error affects a toy's timing, but not its tuning. The group sings at its first leader's rate, and each later leader keeps what it had learned of that. So many quick takeovers can leave the tempo 2% off, which is more than any clock. The toys stay together.
 - Moves at the same time happen in the file's order. Adding a toy that's there, removing one that isn't, or a move after the end is a mistake.
 - An output replaces a file of that name, unless it's the shelf file or the other output. If the two only turn out to be one file once the chart is written, the chart stays and the run is refused.
 - An output can't be a pipe, or any device but /dev/null.
