@@ -61,6 +61,61 @@ test "each kind of failure has its exit code" with scenarios {
   })
 }
 
+// Each has the number of the line that's at fault, and its keyword.
+const strays: List<(Int, Text, Text)> = [
+  (
+    5,
+    "tempo",
+    "tempo 60\nphrase C4 D4 E4 C4\npart one\ntempo 240\nsong Quick\nphrase C4\npart one",
+  ),
+  (3, "tempo", "phrase C4 D4 E4 C4\ntempo 60\nphrase C4 D4 E4 C4\npart one"),
+  (4, "tempo", "tempo 60\ntimes 1\ntempo 60\nphrase C4 D4 E4 C4\npart one"),
+  (4, "times", "phrase C4 D4 E4 C4\npart one\ntimes 3\nsong Quick\nphrase C4\npart one"),
+  (3, "times", "times 1\ntimes 3\nphrase C4 D4 E4 C4\npart one"),
+  (3, "after", "phrase C4 D4 E4 C4\npart one after 0 octave 0 after 2"),
+  (4, "octave", "phrase C4 D4 E4 C4\npart one\npart two octave +1 octave 0"),
+]
+
+test "a stray or repeated setting is refused, and nothing is written" with scenarios {
+  (line, keyword, body) = strays[each(0..strays.size)]
+  with_tool(() => {
+    write_file("a.shelf", "song Slow\n{body}\ntoy Moss G3-C5 clock 0%\nend 14\n")
+    ran = run_command("a.shelf --sound a.wav --chart a.svg")
+    expect ran.exit_code == 1 and ran.stdout == ""
+    expect ran.stderr.starts_with("shelf: a.shelf:{line}: ") and ran.stderr.contains("`{keyword}`")
+    expect read_file_bytes("a.wav") is none and read_file("a.svg") is none
+  })
+}
+
+test "each song has its own settings, in any order before its phrases" with scenarios {
+  solo = """
+    song Slow
+      tempo 60
+      times 1
+      phrase C4 D4 E4 C4
+      part one
+    song Quick
+      part one octave 0 after 0
+      times 1
+      tempo 240
+      phrase C4 D4 E4 C4
+    toy Moss G3-C5 clock 0%
+    end 13
+    """
+  expected = """
+    Moss (G3-C5, clock +0.00%)
+      0:00.0 to 0:13.0  on the shelf
+      0:02.4 to 0:13.0  leads
+      0:04.4 to 0:08.4  Slow, one: 1 phrase from no. 1
+      0:10.4 to 0:11.4  Quick, one: 1 phrase from no. 1
+      messages: 44 sent, 0 received, 0 lost to collisions
+    """
+  with_tool(() => {
+    write_file("solo", solo)
+    expect run_command("solo") == CommandResult { stdout: expected + "\n" }
+  })
+}
+
 test "it writes the sound" with scenarios {
   with_tool(() => {
     expect run_command("duet --sound duet.wav") == run_command("duet")
