@@ -12,11 +12,14 @@ pub data Mistake { line: Int?, message: Text }
 // A line's first word, and the words after it, up to any comment.
 type Line { number: Int, keyword: Text, words: List<Text> }
 
+const default_tempo = 120
+const default_times = 2
+
 type SongDraft {
   line: Int,
   title: Text,
-  tempo: Tempo = 120,
-  times: Times = 2,
+  tempo: Tempo? = none,
+  times: Times? = none,
   phrases: List<(Int, List<WrittenNote>)> = [],
   parts: List<Part> = [],
 }
@@ -54,7 +57,19 @@ fn Line.time(self, word: Str) -> Ms {
     else fail @mistake("expected a time of up to nine hours, such as 12.5 or 1:30")
 }
 
+// Whether a song still has the tempo and times that it had been given, or had been using for a
+// phrase.
+spec fn SongDraft.keeps(self, before: SongDraft) -> Bool {
+  is_open = before.phrases.is_empty()
+  (@tempo == before.tempo or (is_open and before.tempo is none))
+    and (@times == before.times or (is_open and before.times is none))
+}
+
 fn Draft.read(edit self, line: Line) {
+  // No line overrides an earlier `tempo` or `times`, or changes those of a phrase above it.
+  claim @songs.size >= old @songs.size
+  claim every at, before in old @songs { @songs[at].keeps(before) }
+
   match line.keyword {
     "song" => {
       if line.words.is_empty() { fail line.mistake("the song needs a title") }
@@ -140,13 +155,13 @@ fn SongDraft.finish(self) -> Song {
   }
 
   timed: List<Phrase> = @phrases.map(((line, notes)) => {
-    notation.at_tempo(notes, @tempo)
+    notation.at_tempo(notes, @tempo else default_tempo)
       else fail Mistake { line, message: song.Problem.phrase_length.message }
   })
 
   phrases = Phrases.of(timed)
     else fail Mistake { line: @line, message: song.Problem.too_long.message }
-  Song.new(@title, phrases, @parts, @times) catch problem {
+  Song.new(@title, phrases, @parts, @times else default_times) catch problem {
     fail Mistake { line: @line, message: problem.message }
   }
 }

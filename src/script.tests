@@ -101,6 +101,92 @@ test "what's missing or too big is reported" {
     == "21: there can be at most 16 toys"
 }
 
+type Pace = Int where 1 <= it <= 3
+type PartOption = after(Pace) | octave(Pace)
+type SongLine = tempo(Pace) | times(Pace) | phrase | part(List<PartOption>)
+
+fn SongLine.text(self, number: Int) -> Text {
+  match self {
+    :tempo(pace) => "tempo {50 * pace}"
+    :times(count) => "times {count}"
+    :phrase => "phrase C4"
+    :part(options) => "part p{number}"
+      + options
+        .map(option => match option {
+          :after(delay) => " after {delay}"
+          :octave(octave) => " octave {octave}"
+        })
+        .join("")
+  }
+}
+
+// Whether a song can have this line below these others.
+fn SongLine.can_follow(self, above: [SongLine]) -> Bool {
+  match self {
+    :tempo(_) => not above.any(line => line is :tempo(_) | :phrase)
+    :times(_) => not above.any(line => line is :times(_) | :phrase)
+    :phrase => true
+    :part(options) =>
+      options.count(it => it is :after(_)) <= 1 and options.count(it => it is :octave(_)) <= 1
+  }
+}
+
+// Checks that a song is what each of its lines said, going by only the lines above each phrase.
+fn expect_as_written(song: Song, lines: [SongLine]) {
+  var beat_ms = 500, times = 2, phrases = 0, parts = 0
+  for line in lines {
+    match line {
+      :tempo(pace) => {
+        beat_ms = 1200 / pace
+        expect song.phrase_ms == beat_ms
+      }
+      :times(count) => {
+        times = count
+        expect song.times == times
+      }
+      :phrase => {
+        expect song.phrases[phrases][0].ms == beat_ms and song.times == times
+        phrases += 1
+      }
+      :part(options) => {
+        for option in options {
+          match option {
+            :after(delay) => expect song.parts[parts].delay == delay
+            :octave(octave) => expect song.parts[parts].octave == octave
+          }
+        }
+
+        parts += 1
+      }
+    }
+  }
+}
+
+type SongLines = List<SongLine> where it.size <= 7
+
+// Each line that's in order is kept, so that most files get far, and each other is tried in turn.
+test "every setting takes effect as written, or its line is refused" (songs: [SongLines; 2]) {
+  var file = ["toy A C4-C5", "end 10"].map(line => Text(line)), kept = List<List<SongLine>>()
+  for drawn in songs {
+    file.push("song S")
+    var lines = List<SongLine>()
+    for line in drawn + [:phrase, :part([])] {
+      text = line.text(file.size)
+      if line.can_follow(lines) {
+        file.push(text)
+        lines.push(line)
+      } else {
+        whole = (file + [text, "phrase C4", "part last"]).join("\n")
+        expect complaint(whole).starts_with("{file.size + 1}: ")
+      }
+    }
+
+    kept.push(lines)
+  }
+
+  for at, track in parse(file.join("\n")).book.tracks { expect_as_written(track.song, kept[at]) }
+}
+
 test "a damaged file is read or refused, without a panic" (position: u16, cut: u8, insert: Text) {
   at = Int(position) % sample.size
   _ = complaint(sample[..at] + insert + sample[min(at + cut % 4, sample.size)..])
