@@ -1,7 +1,7 @@
 # Notes
 
 ## Open questions about the spec
-- **Is a second `tempo` or `times` in a song a mistake?** No: the last one counts, for the whole song. So a tempo change between phrases, or a `tempo` above its own `song` line, retimes the phrases before it with no warning. It could be refused, as a second `end` is.
+None.
 
 ## Rules that must always hold
 1. A toy never sings a note outside its range.
@@ -11,6 +11,8 @@
 5. Toys that are linked by lines of sight end up with one leader and one beat, despite their clocks.
 6. They end up covering as many parts as their ranges allow.
 7. A toy has a few dozen bytes of state, and its messages are tiny.
+8. A file that's accepted has no `tempo`, `times`, `after` or `octave` that another silently overrides.
+9. A `tempo` or `times` never changes a phrase that's written above it.
 
 ## Other rules that a user would notice
 - Everyone in a round sings the same tune, so a part is that tune with a late entry and an octave, and the user gives both. A toy never changes the octave to suit itself.
@@ -30,6 +32,7 @@
 - A shelf with only one song keeps its cast each time round.
 - A toy changes part only between phrases, and picks the new part up wherever that part has got to.
 - A clock's error affects a toy's timing, but not its tuning. The group sings at its first leader's rate, and each later leader keeps what it had learned of that. So many quick takeovers can leave the tempo 2% off, which is more than any clock. The toys stay together.
+- A number that's out of range is reported as that, even in a setting that's also repeated or misplaced. A `tempo` or `times` that's both repeated and misplaced is reported as misplaced.
 - Moves at the same time happen in the file's order. Adding a toy that's there, removing one that isn't, or a move after the end is a mistake.
 - An output replaces a file of that name, unless it's the shelf file or the other output. If the two only turn out to be one file once the chart is written, the chart stays and the run is refused.
 - An output can't be a pipe, or any device but /dev/null.

@@ -42,6 +42,8 @@ The same file gives the same run, and `--seed N` gives another. The exit code is
 | `at TIME add NAME...`, `at TIME remove NAME...` | A toy is there from the start, unless its first move is an `add`. A time is `12.5`, `1:30` or `1:02:03`. |
 | `end TIME` | When to stop. |
 
+A song has at most one `tempo` and one `times`, and they come before its first `phrase`. A part gives `after` and `octave` at most once each. Anything else is refused as a mistake.
+
 A word that starts with `#` begins a comment. A toy has to be declared before it's named.
 
 A message has room for 16 toys, 8 parts a song and 69 minutes of songs, and a WAV file for 9 hours. Sixteen toys take about 4 seconds to sing for 9 hours, and 13 with both files, on four cores. Every note is kept in memory: that run takes 80 MB, and one of nothing but 3 ms notes takes 6 GB.
@@ -61,9 +63,10 @@ A toy (src/toy.stet) has 56 bytes of state, the songs in ROM, and only integers.
 - **Each step of the election.** A toy takes up the leader and the beat of any valid news, not yet stale, that names a lower-numbered leader than its own. No news replaces its leader with a higher-numbered one, and none gets fresher by being passed on. A follower takes over when its news goes stale, and no sooner. The toys' numbers are all different, and go up from the deepest voice, and a toy always has its own.
 - **Each step of the casting.** A toy forgets who sings what when it jumps to another beat, and carries no other toy's seat into another song. It takes in a frame's cast just when that's of the song and the epoch (about a second) that it's in. It then believes each other toy's seat, unless it has later word of that toy, or knows of a lower number in the seat. It never takes a seat from a lower number, and when it looks for one, it doesn't go without while one that fits is vacant.
 - **Runs of phrases.** Where the report and the chart group a toy's phrases, each is in exactly one group. A group has one song and one part, and only its last phrase can be cut off.
+- **Settings.** As the file is read, no line replaces a song's `tempo` or `times`, or gives it one once it has a phrase. That such a line is refused, that a part's options aren't repeated, and that the song is then built as written, is only tested.
 - **The firmware.** A toy's code allocates nothing, and can't reach a clock, a file or anything else outside.
 
-The proofs start from the plan that was read from the file, and apart from those groups, they stop at the diaries that the outputs are made from. They don't say that a run can't panic.
+Apart from those settings, the proofs start from the plan that was read from the file, and apart from those groups, they stop at the diaries that the outputs are made from. They don't say that a run can't panic.
 
 ## What's only tested
 - That those steps get anywhere: linked toys do sing, and settle on one leader, on entries within 15 ms of each other and on as many parts as a full search can cover. This is tried on generated shelves where toys come and go, with one song, and with two that have different parts. Sixteen toys in a crowd, a row and a star also keep their leader and parts for nine hours, though now and then a row that long comes in as much as 25 ms apart. It rests on chance, since any message can collide.

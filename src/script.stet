@@ -101,15 +101,32 @@ fn Draft.read(edit self, line: Line) {
 fn SongDraft.read(edit self, line: Line) {
   match line.keyword {
     "tempo" => {
-      @tempo = Tempo.of(line.number_given() else 0)
+      tempo = Tempo.of(line.number_given() else 0)
         else fail line.mistake("expected from 20 to 400 beats a minute")
+      @check_setting(line, is_repeat: @tempo is not none)
+      @tempo = tempo
     }
     "times" => {
-      @times = Times.of(line.number_given() else 0)
+      times = Times.of(line.number_given() else 0)
         else fail line.mistake("expected how many times to sing the tune, such as 2")
+      @check_setting(line, is_repeat: @times is not none)
+      @times = times
     }
     "phrase" => @read_phrase(line)
     else => @read_part(line)
+  }
+}
+
+// A `tempo` or a `times` is for the whole song, so it's given once, above all of the phrases.
+fn SongDraft.check_setting(self, line: Line, is_repeat: Bool) {
+  if not @phrases.is_empty() {
+    fail line.mistake(
+      "`{line.keyword}` belongs below its `song` line, and before that song's first `phrase`"
+    )
+  }
+
+  if is_repeat {
+    fail line.mistake("this song already has a `{line.keyword}` line")
   }
 }
 
@@ -143,6 +160,13 @@ fn SongDraft.read_part(edit self, line: Line) {
       "after" => part.delay = Delay.of(number) else fail usage
       "octave" => part.octave = Octave.of(number) else fail usage
       else => fail usage
+    }
+  }
+
+  // This comes last, so that a bad number anywhere in the line is reported first.
+  for key in ["after", "octave"] {
+    if line.words[1..].count(word => word == key) > 1 {
+      fail line.mistake("this part gives `{key}` more than once")
     }
   }
 

@@ -4,10 +4,10 @@ import ./song { Note }
 const sample = """
   # Every kind of line.
   song Two  Steps  # a comment
-    phrase C4 | F#4:1/2 r:1/2
-    phrase G4:2
     tempo 60
     times 3
+    phrase C4 | F#4:1/2 r:1/2
+    phrase G4:2
     part high octave +1
     part middle
     part low after 4 octave -1
@@ -67,11 +67,17 @@ test "a mistake in a line is reported with its number" {
     ("song T", "a song needs at least one"),
     ("tempo 401", "expected from 20 to 400"),
     ("times 0", "expected how many times"),
+    ("tempo 90", "`tempo` belongs below its `song` line, and before that song's first `phrase`"),
+    ("times 2", "`times` belongs below its `song` line, and before that song's first `phrase`"),
     ("phrase H4", "`H4` isn't a note"),
     ("phrase C4:2", "the phrases of a round must"),
     ("part p", "there's already a part `p`"),
     ("part q after -1", "expected `part NAME"),
     ("part q octave", "expected `part NAME"),
+    ("part q after 1 after 1", "this part gives `after` more than once"),
+    ("part q octave 1 after 1 octave 1", "this part gives `octave` more than once"),
+    ("part q after 1 after -1", "expected `part NAME"),
+    ("part q after 1 after 1 octave 9", "expected `part NAME"),
     ("toy A C4-C5", "there's already a toy `A`"),
     ("toy C C5-C4", "expected a range"),
     ("toy C C4-C5 clock 2%", "expected a clock error"),
@@ -87,6 +93,17 @@ test "a mistake in a line is reported with its number" {
   expect complaint(least + line).starts_with("7: {start}")
 }
 
+test "a second setting is refused, but a bad number is reported first" {
+  expect complaint("song S\ntempo 120\ntempo 120") == "3: this song already has a `tempo` line"
+  expect complaint("song S\ntimes 2\npart p\ntimes 2") == "4: this song already has a `times` line"
+  expect complaint("song S\ntempo 120\ntempo 19") == "3: expected from 20 to 400 beats a minute"
+  expect complaint("song S\ntimes 2\ntimes 0").starts_with("3: expected how many times")
+}
+
+test "a part can be named after one of its options" {
+  expect complaint(least + "part after after 1\npart octave octave 1") == "none"
+}
+
 test "what's missing or too big is reported" {
   expect complaint("") == "0: there's no `song`"
   expect complaint("tempo 90") == "1: this has to follow a `song` line"
@@ -94,7 +111,8 @@ test "what's missing or too big is reported" {
   expect complaint(least.replace("end 10", "")).starts_with("0: there's no `end`")
   expect complaint(least.replace("phrase C4", "phrase")).starts_with("2: a phrase must last")
   expect complaint(least.replace("phrase C4", "phrase r")) == "1: the song has only rests"
-  expect complaint(least + "times 9000").starts_with("0: the songs last more than")
+  expect complaint(least.replace("phrase", "times 9000\nphrase"))
+    .starts_with("0: the songs last more than")
   expect complaint(least + List.filled_by(8, i => "part p{i}\n").join(""))
     == "14: a song can have at most 8 parts"
   expect complaint(least + List.filled_by(15, i => "toy T{i} C4-C5\n").join(""))
