@@ -324,23 +324,17 @@ test "a trio is recast in each pause, and sings every part of each song whole" (
 // Generated shelves are small and brief, so this has the largest, with the worst clocks.
 test "sixteen toys keep their leader, their beat and their parts for four minutes" {
   set_time_limit(120s)
-  layout = each(Layout.all)
-  var plan = plan_for([any_note; 16], layout, [0; 8], 280_000)
+  var plan = plan_for([any_note; 16], each(Layout.all), [0; 8], 280_000)
   for at, edit creature in plan.creatures { creature.clock = 10_000 - at % 2 * 20_000 }
   diaries = perform(plan, 1)
   settled = chord(diaries, 40_000).map(phrase => phrase.cue.part)
   expect Set.of(settled).size == 8
-  var loose_entries = Set<Int>()
   for ms in 40_000..278_000 by 900 {
     sung = chord(diaries, ms)
     expect leaders(diaries, ms) == 1
-    if sung.is_empty() { continue }
-    expect is_in_step(sung, 25) and sung.map(phrase => phrase.cue.part) == settled
-    if spread_ms(sung) > 15 { loose_entries.add(sung[0].span.from) }
+    expect sung.is_empty()
+      or (is_in_step(sung, 15) and sung.map(phrase => phrase.cue.part) == settled)
   }
-
-  // Each hop rounds the beat to a millisecond, and along a whole row that adds up now and then.
-  expect loose_entries.size <= if layout == :row { 4 } else { 0 }
 }
 
 test "a slow toy keeps up, even in a song of the shortest notes" {
