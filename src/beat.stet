@@ -74,6 +74,21 @@ pub fn Beat.news(self) -> News {
   News { leader: @leader, age: u8(Int(@age).ceil_div(age_step_ms)), position: @position }
 }
 
+// A hop loses less than a 256th of a millisecond of the beat, so rounding can't add up along a row.
+pub proof fn a_hop_keeps_the_beat(sender: Beat, listener: Beat, airtime: u8, loop_ms: LoopMs) {
+  claim if Beat.follow(sender.news(), airtime, loop_ms) is some(newcomer) {
+    newcomer.is_just_after(sender, airtime, loop_ms)
+  }
+
+  spec after = listener.after_news(sender.news(), airtime, loop_ms)
+  claim after == listener or after.is_just_after(sender, airtime, loop_ms)
+}
+
+spec fn Beat.is_just_after(self, sender: Beat, airtime: u8, loop_ms: LoopMs) -> Bool {
+  @position == (sender.position + airtime) % loop_ms
+    and 0 <= sender.fraction - @fraction < one_ms / 256
+}
+
 pub spec fn Beat.after_tick(self, me: ToyId, loop_ms: LoopMs) -> Beat {
   var beat = self
   beat.tick(me, loop_ms)

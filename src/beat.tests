@@ -67,3 +67,18 @@ test "a follower learns the leader's rate, and holds it without news" {
   follower.run(1, 16 * ticks)
   expect distance(follower.position, leader.position, loop_ms).abs() <= 2
 }
+
+type Jitter = Int where -2 <= it <= 2
+
+// A toy reads its beat only on a tick, so news is a little early or late. A toy that took that for
+// drift would pass on more jitter than it got.
+test "jitter in the news doesn't change a follower's rate" (jitters: List<Jitter>) {
+  var leader = Beat.lead(0), follower = following(0, 0)
+  for jitter in jitters {
+    leader.run(0, 250)
+    follower.run(1, 250)
+    news = News { ..leader.news(), position: u32(Int(leader.position) + jitter) }
+    expect follower.hear(news, 0, loop_ms) == :nudged
+    expect follower.trim == 0
+  }
+}

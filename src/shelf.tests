@@ -321,12 +321,16 @@ test "a trio is recast in each pause, and sings every part of each song whole" (
   }
 }
 
-// Generated shelves are small and brief, so this has the largest, with the worst clocks.
+// Generated shelves are small and brief, so this is the largest, with the worst clocks.
+fn sixteen_toys(layout: Layout) -> Plan {
+  var plan = plan_for([any_note; 16], layout, [0; 8], 280_000)
+  for at, edit creature in plan.creatures { creature.clock = 10_000 - at % 2 * 20_000 }
+  plan
+}
+
 test "sixteen toys keep their leader, their beat and their parts for four minutes" {
   set_time_limit(120s)
-  var plan = plan_for([any_note; 16], each(Layout.all), [0; 8], 280_000)
-  for at, edit creature in plan.creatures { creature.clock = 10_000 - at % 2 * 20_000 }
-  diaries = perform(plan, 1)
+  diaries = perform(sixteen_toys(each(Layout.all)), 1)
   settled = chord(diaries, 40_000).map(phrase => phrase.cue.part)
   expect Set.of(settled).size == 8
   for ms in 40_000..278_000 by 900 {
@@ -335,6 +339,25 @@ test "sixteen toys keep their leader, their beat and their parts for four minute
     expect sung.is_empty()
       or (is_in_step(sung, 15) and sung.map(phrase => phrase.cue.part) == settled)
   }
+}
+
+// Returns the phrases that were begun together, for each entry of the first toy's from this time
+// on.
+fn entries(diaries: [Diary], from: Ms) -> List<List<SungPhrase>> {
+  diaries[0].phrases.filter(first => first.span.from >= from).map(first => {
+    diaries.filter_map(diary => {
+      diary.phrases.first_where(phrase => (phrase.span.from - first.span.from).abs() < 500)
+    })
+  })
+}
+
+test "a row of sixteen comes in within 15 ms at every entry, for each of a hundred seeds" {
+  set_time_limit(120s)
+  sung = entries(perform(sixteen_toys(:row), each(1..=100)), 40_000)
+  expect sung.all(entry => is_in_step(entry, 15))
+
+  // Nobody sits out, though the end can come in the middle of the last entry.
+  expect sung.size >= 237 and sung[..sung.size - 1].all(entry => entry.size == 16)
 }
 
 test "a slow toy keeps up, even in a song of the shortest notes" {
