@@ -8,7 +8,7 @@ None.
 2. A toy only joins in at the start of a phrase, and sings the one that's due for its part.
 3. A toy that stays on the shelf finishes the phrase that it began, whatever happens to the leader.
 4. A toy acts only on messages that it could receive: from a toy in sight, with no collision, while it was on the shelf.
-5. Toys that are linked by lines of sight end up with one leader and one beat, despite their clocks.
+5. Toys that are linked by lines of sight end up with one leader and one beat, despite their clocks, in a row as on an open shelf.
 6. They end up covering as many parts as their ranges allow.
 7. A toy has a few dozen bytes of state, and its messages are tiny.
 8. A file that's accepted has no `tempo`, `times`, `after` or `octave` that another silently overrides.

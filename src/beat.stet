@@ -15,10 +15,15 @@ const age_step_ms = 112
 const stale_ms = 63 * age_step_ms
 
 pub type AgeSteps = u8 where it <= 63
-pub data News { leader: ToyId, age: AgeSteps, position: Position }
+
+// `fraction` is how far the beat is past `position`, in steps of a 256th of a millisecond.
+pub data News { leader: ToyId, age: AgeSteps, position: Position, fraction: u8 = 0 }
+
+const steps_per_ms = 256
 
 // The rate is in fixed point. A tick of the toy's clock counts as `one_ms + trim` of the beat.
 const one_ms = 1 << 16
+const one_step = one_ms / steps_per_ms
 const max_trim = one_ms * 3 / 100
 
 // The slowest clock, at -1%, can be trimmed to keep up with the fastest.
@@ -28,16 +33,24 @@ claim (one_ms + max_trim) * 99 >= one_ms * 101
 // higher gain would amplify jitter along a row of toys.
 const trim_per_ms = 16
 
+// Toys send and hear only on their own ticks, so each hop puts news out by up to a millisecond.
+// That jitter cancels itself from one message to the next, while drift adds up. So the errors are
+// summed, and only what overflows this much slack, about the jitter at the end of a row, trims the
+// rate.
+const max_slack = 4 * steps_per_ms
+
 // A bigger error than this isn't drift. It means that the toy has been keeping some other beat.
 pub const max_drift_ms = 100
 
 type Trim = i16 where -max_trim <= it <= max_trim
+type Slack = i16 where -max_slack <= it <= max_slack
 type AgeMs = u16 where it < stale_ms
 
 pub type Beat {
   pub readonly position: Position,
   fraction: u16 = 0,
   trim: Trim = 0,
+  slack: Slack = 0,
   age: AgeMs = 0,
   pub readonly leader: ToyId,
 }
@@ -63,7 +76,8 @@ pub fn Beat.follow(news: News, airtime: u8, loop_ms: LoopMs) -> Beat? {
 
   if news.position >= loop_ms { return none }
   age = try AgeMs.of(Int(news.age) * age_step_ms + airtime)
-  Beat { position: later(news.position, airtime, loop_ms), age, leader: news.leader }
+  position = later(news.position, airtime, loop_ms)
+  Beat { position, fraction: u16(news.fraction) * one_step, age, leader: news.leader }
 }
 
 pub fn Beat.news(self) -> News {
@@ -71,7 +85,8 @@ pub fn Beat.news(self) -> News {
   claim result.age * age_step_ms >= @age
   claim result.leader == @leader and result.position == @position
 
-  News { leader: @leader, age: u8(Int(@age).ceil_div(age_step_ms)), position: @position }
+  age = u8(Int(@age).ceil_div(age_step_ms))
+  News { leader: @leader, age, position: @position, fraction: u8(@fraction / one_step) }
 }
 
 // A hop loses less than a 256th of a millisecond of the beat, so rounding can't add up along a row.
@@ -151,11 +166,19 @@ pub fn Beat.hear(edit self, news: News, airtime: u8, loop_ms: LoopMs) -> Correct
   error = distance(@position, heard.position, loop_ms)
   is_drift = error.abs() <= max_drift_ms
   if is_drift and is_fresher {
-    @trim = i16((error * trim_per_ms + @trim).clamp(-max_trim, max_trim))
+    @learn_rate(i16(error * steps_per_ms + news.fraction - @fraction / one_step))
   }
 
   @position = heard.position
+  @fraction = heard.fraction
   @age = heard.age
   @leader = heard.leader
   if is_drift { :nudged } else { :jumped }
+}
+
+// Takes in that the leader has got this many steps ahead since the last news.
+fn Beat.learn_rate(edit self, error_steps: i16) {
+  total = Int(error_steps) + @slack
+  @slack = i16(total.clamp(-max_slack, max_slack))
+  @trim = i16(((total - @slack) * trim_per_ms / steps_per_ms + @trim).clamp(-max_trim, max_trim))
 }

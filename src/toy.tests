@@ -63,7 +63,8 @@ fn Toy.sending_times(edit self, count: Int) -> List<Int> {
 type Lag = u16 where it <= 6
 
 // Toys can come to be in the same state at the same moment, by chance, and clocks can be equal.
-// Only their numbers are sure to differ. A frame lasts up to 6 ms.
+// Only their numbers are sure to differ. A frame lasts up to 7 ms, so two overlap if they start
+// within 6.
 test "however alike two toys are, most of their frames don't overlap" (
   seed: Seed,
   first_id: ToyId,
@@ -139,7 +140,7 @@ test "no frame makes a toy panic or leave its range" (frames: List<(Frame, u8, B
 }
 
 // The allocator rounds a single value up, so this measures many.
-test "a toy's state fits in 56 bytes" {
+test "a toy's state fits in 60 bytes" {
   size = bytes.memory_size(List.filled(4096, Toy.new(0, any_note, 1))) else panic("it's plain")
-  expect size / 4096 <= 56
+  expect size / 4096 <= 60
 }
