@@ -44,6 +44,20 @@ test "it prints who sang what" with scenarios {
   })
 }
 
+// A toy's number shifts its gaps, so one of these has a number other than 0.
+test "toys that are alone keep their own time, and send at their own gaps" with scenarios {
+  with_tool(() => {
+    write_file("apart", "song S\nphrase C4\npart p\ntoy A C3-C4\ntoy B C4-C5\nsight A\nend 1:00")
+    rows = run_command("apart").stdout.lines().map(row => Text(row.trim()))
+    expect rows.filter(row => row.ends_with("leads") or row.starts_with("messages")) == [
+      "0:02.9 to 1:00.0  leads",
+      "messages: 229 sent, 0 received, 0 lost to collisions",
+      "0:02.6 to 1:00.0  leads",
+      "messages: 230 sent, 0 received, 0 lost to collisions",
+    ]
+  })
+}
+
 test "the seed decides the run" with scenarios {
   with_tool(() => {
     expect run_command("duet --seed 7") == run_command("duet --seed 7")
