@@ -26,6 +26,7 @@ None.
 - "The deeper voice" is the one with the lower top note, or else the one that's declared first.
 - When two groups meet, the losing leader's toys finish their phrases in the old time, and then jump to the winner's place in the songs.
 - A toy that's alone, or whose part comes in late, waits in silence for that entry. A song that nobody can sing still takes its time.
+- In a crowd's first few seconds, collisions can make a toy miss a phrase or change part. With sixteen in a star, that happens in about one run in six.
 - A toy that fits no part still passes on the beat, and can lead.
 - The others take about seven seconds to notice that a removed toy's part is free, and fill it at a boundary after that.
 - If the leader goes in a group's first few seconds, the others may drift far enough to sit out a phrase.

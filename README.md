@@ -49,10 +49,10 @@ A word that starts with `#` begins a comment. A toy has to be declared before it
 A message has room for 16 toys, 8 parts a song and 69 minutes of songs, and a WAV file for 9 hours. Sixteen toys take about 4 seconds to sing for 9 hours, and 13 with both files, on four cores. Every note is kept in memory: that run takes 80 MB, and one of nothing but 3 ms notes takes 6 GB.
 
 ## How the toys do it
-A toy (src/toy.stet) has 60 bytes of state, the songs in ROM, and only integers. About four times a second it flashes a message of 5 to 13 bytes (src/frame.stet), which is lost wherever it overlaps another (src/air.stet).
+A toy (src/toy.stet) has 60 bytes of state, the songs in ROM, and only integers. About four times a second it flashes a message of 4 to 12 bytes (src/frame.stet), which is lost wherever it overlaps another (src/air.stet).
 
 - **The leader** (src/beat.stet). A new toy listens for two or three seconds, and leads if it hears nobody. Toys pass on their news of the leader, with its age, and take over when it's seven seconds old. If two leaders meet, the deeper voice wins.
-- **The beat.** Fresher news sets a toy's phase, to a 256th of a millisecond. It trims the rate only once its errors add up to more than 4 ms, so that jitter doesn't grow along a row. A toy's voice (src/voice.stet) leans toward that beat by at most a millisecond in sixteen.
+- **The beat.** Fresher news sets a toy's phase. It trims the rate only once its corrections add up to more than 4 ms, so that jitter doesn't grow along a row. A toy's voice (src/voice.stet) leans toward that beat by at most a millisecond in sixteen.
 - **The parts** (src/cast.stet). Each message says who holds each part. While one is vacant, toys shift about so as to cover as many as their ranges allow. Spare toys double a part.
 
 ## What's proved
@@ -61,7 +61,7 @@ A toy (src/toy.stet) has 60 bytes of state, the songs in ROM, and only integers.
 - **Finishing.** A phrase only moves forward, with each note at its written pitch in the part's octave and none skipped or repeated, and pauses for at most one tick in sixteen. No message changes a toy's voice. So a toy that keeps ticking finishes its phrase, whatever the leader does. That the shelf keeps it ticking until it's removed is only tested.
 - **Hearing.** A toy hears a frame only if, in every millisecond of it, the toy was on the shelf, in sight of the sender, not sending, and lit by no other frame. Nothing else in a run can make a toy hear. A frame says just what its sender believes, and decodes to what was encoded. That each frame goes into the air at the right time, under its sender's name, and comes out once, is only tested.
 - **Each step of the election.** A toy takes up the leader and the beat of any valid news, not yet stale, that names a lower-numbered leader than its own. No news replaces its leader with a higher-numbered one, and none gets fresher by being passed on. A follower takes over when its news goes stale, and no sooner. The toys' numbers are all different, and go up from the deepest voice, and a toy always has its own.
-- **Passing on the beat.** A toy that takes up another's news gets the sender's beat plus the time in the air, less under a 256th of a millisecond. How far apart toys come in also depends on their clocks, and is only tested.
+- **Passing on the beat.** A toy that takes up another's news is within 3/4 ms of the sender's beat plus the time in the air. How far apart toys come in also depends on their clocks, and is only tested.
 - **Each step of the casting.** A toy forgets who sings what when it jumps to another beat, and carries no other toy's seat into another song. It takes in a frame's cast just when that's of the song and the epoch (about a second) that it's in. It then believes each other toy's seat, unless it has later word of that toy, or knows of a lower number in the seat. It never takes a seat from a lower number, and when it looks for one, it doesn't go without while one that fits is vacant.
 - **Runs of phrases.** Where the report and the chart group a toy's phrases, each is in exactly one group. A group has one song and one part, and only its last phrase can be cut off.
 - **Settings.** As the file is read, no line replaces a song's `tempo` or `times`, or gives it one once it has a phrase. That such a line is refused, that a part's options aren't repeated, and that the song is then built as written, is only tested.
@@ -82,11 +82,11 @@ This is how far apart sixteen toys came in, from 0:40 on, with a phrase each sec
 
 | Layout | Length | Seeds | Average entry | Worst entry |
 |-|-|-|-|-|
-| row | 4:40 | 1 to 100 | 4.2 ms | 12 ms |
-| row | 4:40 | 1 to 4,000 | 4.2 ms | 14 ms |
-| row | 9 hours | 1 to 100 | 4.2 ms | 15 ms |
-| star | 9 hours | 1 to 20 | 1.1 ms | 4 ms |
-| open | 9 hours | 1 to 20 | 1.0 ms | 3 ms |
+| row | 4:40 | 1 to 100 | 3.5 ms | 10 ms |
+| row | 4:40 | 1 to 4,000 | 3.5 ms | 13 ms |
+| row | 9 hours | 1 to 100 | 3.5 ms | 12 ms |
+| star | 9 hours | 1 to 20 | 0.9 ms | 4 ms |
+| open | 9 hours | 1 to 20 | 0.6 ms | 3 ms |
 
 They can be further apart while they settle. The row's last entry over 15 ms came within 8 seconds of the start for nine seeds in ten, and within 13 for all 4,000.
 

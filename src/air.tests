@@ -1,4 +1,4 @@
-fn frame_of(ms: Int) -> Frame { Frame { bytes: [0; 13], size: u8(2 * ms - 1) } }
+fn frame_of(ms: Int) -> Frame { Frame { bytes: [0; 12], size: u8(2 * ms) } }
 
 // Toys 0, 1 and 2 stand in a row, so only the middle one sees both of the others.
 fn row() -> Air {
@@ -41,7 +41,7 @@ test "a toy can't receive while it sends" {
 }
 
 type FewToys = u8 where it < 5
-type Airtime = Int where 3 <= it <= 7
+type Airtime = Int where 2 <= it <= 6
 type Instant = Int where 0 <= it < 30
 type Early = Int where 0 <= it < 8
 

@@ -15,15 +15,10 @@ const age_step_ms = 112
 const stale_ms = 63 * age_step_ms
 
 pub type AgeSteps = u8 where it <= 63
-
-// `fraction` is how far the beat is past `position`, in steps of a 256th of a millisecond.
-pub data News { leader: ToyId, age: AgeSteps, position: Position, fraction: u8 = 0 }
-
-const steps_per_ms = 256
+pub data News { leader: ToyId, age: AgeSteps, position: Position }
 
 // The rate is in fixed point. A tick of the toy's clock counts as `one_ms + trim` of the beat.
 const one_ms = 1 << 16
-const one_step = one_ms / steps_per_ms
 const max_trim = one_ms * 3 / 100
 
 // The slowest clock, at -1%, can be trimmed to keep up with the fastest.
@@ -34,16 +29,15 @@ claim (one_ms + max_trim) * 99 >= one_ms * 101
 const trim_per_ms = 16
 
 // Toys send and hear only on their own ticks, so each hop puts news out by up to a millisecond.
-// That jitter cancels itself from one message to the next, while drift adds up. So the errors are
-// summed, and only what overflows this much slack, about the jitter at the end of a row, trims the
-// rate.
-const max_slack = 4 * steps_per_ms
+// That jitter cancels itself from one message to the next, while drift adds up. So the rate is
+// trimmed only once the corrections add up to more than this, which is about a whole row's jitter.
+const max_slack = 4 * one_ms
 
 // A bigger error than this isn't drift. It means that the toy has been keeping some other beat.
 pub const max_drift_ms = 100
 
 type Trim = i16 where -max_trim <= it <= max_trim
-type Slack = i16 where -max_slack <= it <= max_slack
+type Slack = i32 where -max_slack <= it <= max_slack
 type AgeMs = u16 where it < stale_ms
 
 pub type Beat {
@@ -77,7 +71,7 @@ pub fn Beat.follow(news: News, airtime: u8, loop_ms: LoopMs) -> Beat? {
   if news.position >= loop_ms { return none }
   age = try AgeMs.of(Int(news.age) * age_step_ms + airtime)
   position = later(news.position, airtime, loop_ms)
-  Beat { position, fraction: u16(news.fraction) * one_step, age, leader: news.leader }
+  Beat { position, fraction: one_ms / 2, age, leader: news.leader }
 }
 
 pub fn Beat.news(self) -> News {
@@ -85,23 +79,22 @@ pub fn Beat.news(self) -> News {
   claim result.age * age_step_ms >= @age
   claim result.leader == @leader and result.position == @position
 
-  age = u8(Int(@age).ceil_div(age_step_ms))
-  News { leader: @leader, age, position: @position, fraction: u8(@fraction / one_step) }
+  News { leader: @leader, age: u8(Int(@age).ceil_div(age_step_ms)), position: @position }
 }
 
-// A hop loses less than a 256th of a millisecond of the beat, so rounding can't add up along a row.
+// News is in whole milliseconds, but a toy that takes it up is within 3/4 ms of the sender's beat.
 pub proof fn a_hop_keeps_the_beat(sender: Beat, listener: Beat, airtime: u8, loop_ms: LoopMs) {
   claim if Beat.follow(sender.news(), airtime, loop_ms) is some(newcomer) {
-    newcomer.is_just_after(sender, airtime, loop_ms)
+    newcomer.is_close_to(sender, airtime, loop_ms)
   }
 
   spec after = listener.after_news(sender.news(), airtime, loop_ms)
-  claim after == listener or after.is_just_after(sender, airtime, loop_ms)
+  claim after == listener or after.is_close_to(sender, airtime, loop_ms)
 }
 
-spec fn Beat.is_just_after(self, sender: Beat, airtime: u8, loop_ms: LoopMs) -> Bool {
+spec fn Beat.is_close_to(self, sender: Beat, airtime: u8, loop_ms: LoopMs) -> Bool {
   @position == (sender.position + airtime) % loop_ms
-    and 0 <= sender.fraction - @fraction < one_ms / 256
+    and 4 * (Int(sender.fraction) - @fraction).abs() <= 3 * one_ms
 }
 
 pub spec fn Beat.after_tick(self, me: ToyId, loop_ms: LoopMs) -> Beat {
@@ -165,20 +158,23 @@ pub fn Beat.hear(edit self, news: News, airtime: u8, loop_ms: LoopMs) -> Correct
 
   error = distance(@position, heard.position, loop_ms)
   is_drift = error.abs() <= max_drift_ms
-  if is_drift and is_fresher {
-    @learn_rate(i16(error * steps_per_ms + news.fraction - @fraction / one_step))
-  }
+
+  // News doesn't say where in its millisecond the sender was. So the toy moves only as far as the
+  // middle half of it, which smooths out the rounding.
+  own = Int(@fraction) - error * one_ms
+  fraction = own.clamp(one_ms / 4, one_ms * 3 / 4)
+  if is_drift and is_fresher { @learn_rate(i32(fraction - own)) }
 
   @position = heard.position
-  @fraction = heard.fraction
+  @fraction = u16(fraction)
   @age = heard.age
   @leader = heard.leader
   if is_drift { :nudged } else { :jumped }
 }
 
-// Takes in that the leader has got this many steps ahead since the last news.
-fn Beat.learn_rate(edit self, error_steps: i16) {
-  total = Int(error_steps) + @slack
-  @slack = i16(total.clamp(-max_slack, max_slack))
-  @trim = i16(((total - @slack) * trim_per_ms / steps_per_ms + @trim).clamp(-max_trim, max_trim))
+// Takes in that the beat had to be moved on by this much, in fixed point, since the last news.
+fn Beat.learn_rate(edit self, correction: i32) {
+  total = Int(correction) + @slack
+  @slack = i32(total.clamp(-max_slack, max_slack))
+  @trim = i16(((total - @slack) * trim_per_ms / one_ms + @trim).clamp(-max_trim, max_trim))
 }

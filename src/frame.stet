@@ -1,7 +1,6 @@
-// The one message that toys send, which is 5 to 13 bytes long.
+// The one message that toys send, which is 4 to 12 bytes long.
 //
 //   4 bytes     big-endian: the leader (4 bits), the age of that news (6) and the position (22)
-//   1 byte      the position's fraction
 //   0-8 bytes   a seat for each part, leaving out vacant ones at the end
 must not panic
 
@@ -9,7 +8,7 @@ import ./beat { News }
 import ./cast { Cast, Seat, vacant }
 import ./song { max_loop_ms, max_parts }
 
-const header_bytes = 5
+const header_bytes = 4
 const max_bytes = header_bytes + max_parts
 
 // The link runs at 20,000 baud, with a start and a stop bit on each byte.
@@ -30,7 +29,6 @@ pub fn encode(message: Message) -> Frame {
 
   var bytes = [u8(0); max_bytes], size: FrameSize = header_bytes
   bytes.store_be32(0, pack(message.news))
-  bytes[4] = message.news.fraction
   for part, seat in message.cast.seats {
     bytes[header_bytes + part] = seat.bits
     if seat != vacant { size = u8(header_bytes + part + 1) }
@@ -47,20 +45,19 @@ pub fn decode(frame: Frame) -> Message {
     }
   }
 
-  Message { news: unpack(frame.bytes.load_be32(0), frame.bytes[4]), cast }
+  Message { news: unpack(frame.bytes.load_be32(0)), cast }
 }
 
 fn pack(news: News) -> u32 {
-  claim unpack(result, news.fraction) == news by bits
+  claim unpack(result) == news by bits
 
   (u32(news.leader) << 28) | (u32(news.age) << 22) | news.position
 }
 
-fn unpack(header: u32, fraction: u8) -> News {
+fn unpack(header: u32) -> News {
   News {
     leader: u8(header >> 28),
     age: u8((header >> 22) & 63),
     position: header & (max_loop_ms - 1),
-    fraction,
   }
 }

@@ -14,7 +14,7 @@ const listen_ms = 2000
 const gap_ms = 125
 
 // Two toys can happen on the same noise, so each shifts its gaps by this much times its number.
-// Frames that overlap start at most 6 ms apart, so this is just enough to part them.
+// That's over twice the longest frame, which is enough to part two frames that overlapped.
 const stagger_ms = 13
 
 pub type Seed = u16 where it != 0

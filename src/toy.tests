@@ -63,8 +63,7 @@ fn Toy.sending_times(edit self, count: Int) -> List<Int> {
 type Lag = u16 where it <= 6
 
 // Toys can come to be in the same state at the same moment, by chance, and clocks can be equal.
-// Only their numbers are sure to differ. A frame lasts up to 7 ms, so two overlap if they start
-// within 6.
+// Only their numbers are sure to differ. A frame lasts up to 6 ms.
 test "however alike two toys are, most of their frames don't overlap" (
   seed: Seed,
   first_id: ToyId,
