@@ -1,18 +1,20 @@
 # Notes
 
 ## Open questions about the spec
-None.
+- Should the message for an unknown keyword always list `screen`? Every output has to stay exactly as it is without screens, so for now it's listed only below a `screen` line. The same goes for the message for an unknown name in an `at` line.
 
 ## Rules that must always hold
 1. A toy never sings a note outside its range.
 2. A toy only joins in at the start of a phrase, and sings the one that's due for its part.
-3. A toy that stays on the shelf finishes the phrase that it began, whatever happens to the leader.
-4. A toy acts only on messages that it could receive: from a toy in sight, with no collision, while it was on the shelf.
-5. Toys that are linked by lines of sight end up with one leader and one beat, despite their clocks, in a row as on an open shelf.
+3. A toy that stays on the shelf finishes the phrase that it began, whatever happens to the leader, and even if a screen cuts it off.
+4. A toy acts only on messages that it could receive: from a toy in sight, past no screen, with no collision, while it was on the shelf.
+5. Toys that are linked by lines of sight end up with one leader and one beat, despite their clocks, in a row as on an open shelf. So do toys that are linked again after a screen has parted them.
 6. They end up covering as many parts as their ranges allow.
 7. A toy has a few dozen bytes of state, and its messages are tiny.
 8. A file that's accepted has no `tempo`, `times`, `after` or `octave` that another silently overrides.
 9. A `tempo` or `times` never changes a phrase that's written above it.
+10. No light passes through a screen, either to deliver a message or to spoil one.
+11. At every moment, each toy on the shelf is in exactly one row of Groups.
 
 ## Other rules that a user would notice
 - Everyone in a round sings the same tune, so a part is that tune with a late entry and an octave, and the user gives both. A toy never changes the octave to suit itself.
@@ -20,7 +22,12 @@ None.
 - There can be up to 16 toys, since a message has four bits for a toy's number.
 - Toys are numbered in advance, by their top notes, as if at the factory, and the casting relies on it. So declaring another toy, even out of sight, can change when the others send and which parts they sing.
 - Each song is cast afresh, and the two-second pause isn't always enough. With eight toys and eight parts, a phrase is missed in 3% of songs in a row, or 30% if all the parts come in at once, and in far fewer on an open shelf. A very short song can end with a part unsung.
-- Sight goes both ways, and doesn't change during a run.
+- Sight goes both ways, and only screens change it during a run.
+- `from` can be a screen's own name. A toy that's called `from` can't be named on a `screen` line, but it's among the others that a screen without `from` hides its toys from.
+- A screen that's added and removed in one millisecond hides nothing, but has its row in the report, as a toy would. A toy or a screen that's added at the very end has no row.
+- The chart marks a toy as screened only while both it and the toy that's hidden from it are on the shelf. The mark is in the legend whenever the file has a screen.
+- A toy that's removed and put back in one millisecond doesn't break its group's row, though it does stop leading.
+- Groups goes by the `leads` rows above it. So a group whose toys still follow a leader that's gone or hidden has `no leader`.
 - A toy that's put back remembers nothing. A leader that's back before it's missed hears so from the others, and leads again, by its own clock.
 - A newcomer that hears a group follows its leader, however deep its own voice is.
 - "The deeper voice" is the one with the lower top note, or else the one that's declared first.
