@@ -1,11 +1,14 @@
 fn frame_of(ms: Int) -> Frame { Frame { bytes: [0; 12], size: u8(2 * ms) } }
 
-// Toys 0, 1 and 2 stand in a row, so only the middle one sees both of the others.
+// Toys 0, 1 and 2 stand in a row, so only the middle one sees both of the others. Screen 0 can go
+// between the first two, and screen 1 round the first.
 fn row() -> Air {
   var sight: Sight = [0; max_toys]
   link(edit sight, [0, 1])
   link(edit sight, [1, 2])
-  var air = Air.new(sight)
+  book = Screen { name: "Book", near: 0b010, far: 0b001 }
+  box = Screen { name: "Box", near: 0b001, far: 0b110 }
+  var air = Air.new(sight, [book, box])
   for toy in 0..3 { air.add(u8(toy)) }
   air
 }
@@ -38,6 +41,57 @@ test "a toy can't receive while it sends" {
   air.send(0, frame_of(3))
   air.send(1, frame_of(3))
   expect air.run(3) == [(0, 0), (1, 0b100)]
+}
+
+test "a screen stops light both ways, until the last of those that overlap has gone" {
+  (sender, hidden, seen) = each((0, 0b000, 0b010), (1, 0b100, 0b101))
+  var air = row()
+  for screen in 0..2 { air.move_screen(u8(screen), true) }
+  for screen in each([0, 1], [1, 0]) {
+    air.send(u8(sender), frame_of(3))
+    expect air.run(3) == [(u8(sender), u16(hidden))]
+    air.move_screen(u8(screen), false)
+  }
+
+  air.send(u8(sender), frame_of(3))
+  expect air.run(3) == [(u8(sender), u16(seen))]
+}
+
+test "a frame that's hidden for any one millisecond is neither received nor lost" {
+  hidden_ms = each(0..3)
+  var air = row(), ended = List<Flash>()
+  air.send(1, frame_of(3))
+  for ms in 0..3 {
+    air.move_screen(0, ms == hidden_ms)
+    ended += air.tick()
+  }
+
+  expect ended.map(flash => (flash.audience, flash.clear)) == [(0b100, 0b100)]
+}
+
+test "only how a screen stands once a millisecond's moves are over counts" {
+  var air = row()
+  air.move_screen(0, true)
+  air.send(0, frame_of(3))
+  air.move_screen(0, false)
+  _ = air.run(1)
+  air.move_screen(0, true)
+  air.move_screen(0, false)
+  expect air.run(2) == [(0, 0b010)]
+}
+
+// The two frames overlap only in millisecond 2.
+test "light spoils another frame only while it's visible" {
+  visible_ms = each(0..5)
+  var air = row(), ended = List<(ToyId, Toys)>()
+  air.send(0, frame_of(3))
+  for ms in 0..5 {
+    if ms == 2 { air.send(2, frame_of(3)) }
+    air.move_screen(0, ms != visible_ms)
+    ended += air.run(1)
+  }
+
+  expect ended == [(0, 0), (2, if visible_ms == 2 { 0 } else { 0b010 })]
 }
 
 type FewToys = u8 where it < 5
@@ -77,7 +131,7 @@ test "the air agrees with a plain model" (hidden: List<(FewToys, FewToys)>, live
     if is_whole { expected.add((from, to, lives[from].end())) }
   }
 
-  var air = Air.new(sight), received = Set<(Int, Int, Int)>()
+  var air = Air.new(sight, []), received = Set<(Int, Int, Int)>()
   for ms in 0..40 {
     for toy, life in lives {
       if life.is_on(ms) { air.add(u8(toy)) } else { air.remove(u8(toy)) }

@@ -39,7 +39,7 @@ pub fn perform(plan: Plan, seed: Int) -> List<Diary> uses nothing {
   claim never uses Toy.hear except [deliver]
 
   var places = List.filled_by(plan.creatures.size, at => Place.new(plan.creatures, at, seed))
-  var air = Air.new(plan.sight), outgoing = List<(ToyId, Frame)>(), next_move = 0
+  var air = Air.new(plan.sight, []), outgoing = List<(ToyId, Frame)>(), next_move = 0
   for now in 0..plan.end {
     invariant every place in places { place.is_sound(plan.book) }
 
@@ -84,7 +84,7 @@ fn deliver(flash: Flash, edit places: [Place], plan: Plan, now: Ms) {
 
   // Only a toy that could receive the frame, by the plan's lines of sight, is marked as clear.
   proved require every toy: ToyId {
-    if has(flash.clear, toy) { flash.could_reach(toy, plan.sight) }
+    if has(flash.clear, toy) { flash.could_reach(toy, plan.sight, []) }
   }
 
   // The air and the shelf agree that those toys are there.
