@@ -1,7 +1,9 @@
-// What the user asks for: the songs, the toys, who can see whom, and who comes and goes.
+// What the user asks for: the songs, the toys, who can see whom, the screens, and what comes and
+// goes.
 import ./air { Sight }
 import ./beat { ToyId, max_toys }
 import ./pitch { Range }
+import ./screen { ScreenId, ScreenList }
 import ./song { Songbook }
 
 // Nine hours is about as much as a WAV file holds.
@@ -19,8 +21,17 @@ pub data Creature { name: Text, range: Range, clock: ClockError? = none }
 pub type Creatures = List<Creature> where 1 <= it.size <= max_toys
 pub type Action = add | remove
 
-// `place` is an index into the plan's creatures, as are the bits of its sight.
-pub data Move { at: Ms, action: Action, place: ToyId }
+// An index into the plan's creatures, as are the bits of its sight, or into its screens.
+pub type Piece = toy(ToyId) | screen(ScreenId)
+
+pub data Move { at: Ms, action: Action, piece: Piece }
 
 // The moves are in order of time, and the shelf starts empty.
-pub data Plan { book: Songbook, creatures: Creatures, sight: Sight, moves: List<Move>, end: Ms }
+pub data Plan {
+  book: Songbook,
+  creatures: Creatures,
+  sight: Sight,
+  screens: ScreenList,
+  moves: List<Move>,
+  end: Ms,
+}

@@ -1,5 +1,6 @@
-// Songs and voices that the tests share.
+// Songs, voices and plain models that the tests share.
 import ./pitch { Range }
+import ./plan { Piece, Plan }
 import ./song { Note, Octave, Part, Phrase, Song, Songbook }
 
 pub const any_note = Range { low: 12, high: 119 }
@@ -46,4 +47,24 @@ pub fn most_parts(octaves: [Octave], voices: [Range]) -> Int {
   }
 
   coverable.map(parts => Int(parts.count_ones())).max() else 0
+}
+
+// Whether a toy or a screen is there, once all the moves at the start of this millisecond are over.
+pub fn is_on_shelf(plan: Plan, piece: Piece, ms: Int) -> Bool {
+  plan.moves.last_where(move => move.at <= ms and move.piece == piece)?.action == :add
+}
+
+fn is_in(toys: u16, toy: Size) -> Bool { (toys >> toy) & 1 == 1 }
+
+// Whether two toys would see each other in this millisecond, if both were on the shelf.
+pub fn sees(plan: Plan, toy: Size, other: Size, ms: Int) -> Bool {
+  if not is_in(plan.sight[other], toy) { return false }
+  for at, screen in plan.screens {
+    for (near, far) in [(toy, other), (other, toy)] {
+      is_across = is_in(screen.near, near) and is_in(screen.far, far)
+      if is_across and is_on_shelf(plan, :screen(u8(at)), ms) { return false }
+    }
+  }
+
+  true
 }

@@ -3,7 +3,8 @@ import ./air { Sight, link }
 import ./beat { ToyId, max_toys }
 import ./notation { Tempo, WrittenNote }
 import ./pitch
-import ./plan { Action, Creature, Move, Ms, Plan }
+import ./plan { Action, Creature, Move, Ms, Piece, Plan }
+import ./screen { Screen }
 import ./song { Delay, Octave, Part, Phrase, Phrases, Song, Songbook, Times, max_parts }
 
 // A mistake with no line is in the file as a whole.
@@ -28,6 +29,7 @@ type Draft {
   songs: List<SongDraft> = [],
   creatures: List<Creature> = [],
   sight: Sight? = none,
+  screens: List<Screen> = [],
   moves: List<(Int, Move)> = [],
   end: Ms? = none,
 }
@@ -207,6 +209,18 @@ fn Draft.read_toy(edit self, line: Line) {
   @creatures.push(creature)
 }
 
+fn Draft.pieces(self) -> List<Piece> {
+  List.filled_by(@creatures.size, at => Piece.toy(u8(at)))
+    + List.filled_by(@screens.size, at => Piece.screen(u8(at)))
+}
+
+fn Draft.name_of(self, piece: Piece) -> Str {
+  match piece {
+    :toy(at) => @creatures[at].name
+    :screen(at) => @screens[at].name
+  }
+}
+
 fn Draft.place_of(self, name: Str, line: Line) -> ToyId {
   place = @creatures.find_where(toy => toy.name == name)
     else fail line.mistake("no `toy` line above names `{name}`")
@@ -219,7 +233,7 @@ fn Draft.read_moves(edit self, line: Line) {
   action = Action.from_name(verb) else fail usage
   at = line.time(time)
   for name in line.words[2..] {
-    @moves.push((line.number, Move { at, action, place: @place_of(name, line) }))
+    @moves.push((line.number, Move { at, action, piece: :toy(@place_of(name, line)) }))
   }
 }
 
@@ -232,28 +246,34 @@ fn Draft.finish(self) -> Plan {
 
   var open_shelf: Sight = [0; max_toys]
   link(edit open_shelf, List.filled_by(@creatures.size, place => u8(place)))
-  Plan { book, creatures: @creatures, sight: @sight else open_shelf, moves: @timetable(end), end }
+  Plan {
+    book,
+    creatures: @creatures,
+    sight: @sight else open_shelf,
+    screens: @screens,
+    moves: @timetable(end),
+    end,
+  }
 }
 
-// Puts the moves in order. A toy is there from the start, unless its first move adds it.
+// Puts the moves in order. A toy or a screen is there from the start, unless its first move adds
+// it.
 fn Draft.timetable(self, end: Ms) -> List<Move> {
   written = @moves.sorted_by(((_, move)) => move.at)
-  var moves = List<Move>(), is_on = [false; max_toys]
-  for place in 0..@creatures.size {
-    if written.first_where(((_, move)) => move.place == place)?.1.action != :add {
-      moves.push(Move { at: 0, action: :add, place: u8(place) })
-      is_on[place] = true
-    }
+  var moves = List<Move>(), is_on = Map<Piece, Bool>()
+  for piece in @pieces() {
+    is_on[piece] = written.first_where(((_, move)) => move.piece == piece)?.1.action != :add
+    if is_on[piece] { moves.push(Move { at: 0, action: :add, piece }) }
   }
 
   for (line, move) in written {
     if move.at > end { fail Mistake { line, message: "this comes after the end" } }
-    if is_on[move.place] == (move.action == :add) {
-      state = if is_on[move.place] { "is already" } else { "isn't" }
-      fail Mistake { line, message: "{@creatures[move.place].name} {state} on the shelf then" }
+    if is_on[move.piece] == (move.action == :add) {
+      state = if is_on[move.piece] { "is already" } else { "isn't" }
+      fail Mistake { line, message: "{@name_of(move.piece)} {state} on the shelf then" }
     }
 
-    is_on[move.place] = move.action == :add
+    is_on[move.piece] = move.action == :add
     moves.push(move)
   }
 

@@ -35,8 +35,13 @@ test "every kind of line" {
   expect plan.creatures[0]
     == Creature { name: "Pip", range: Range { low: 72, high: 84 }, clock: -2500 }
   expect plan.sight[..4] == [0b010, 0b101, 0b010, 0]
-  expect plan.moves.map(move => "{move.at} {move.action} {move.place}")
-    == ["0 add 0", "0 add 1", "2500 add 2", "30000 remove 0", "60000 add 0"]
+  expect plan.moves.map(move => "{move.at} {move.action} {move.piece}") == [
+    "0 add toy(0)",
+    "0 add toy(1)",
+    "2500 add toy(2)",
+    "30000 remove toy(0)",
+    "60000 add toy(0)",
+  ]
   expect plan.end == 120_000
 }
 
@@ -47,8 +52,13 @@ test "with no sight lines everyone sees everyone, and with any, only those named
 
 test "moves at the same time keep the file's order, even at the very end" {
   moves = parse(least + "at 10 remove A\nat 10 add B A\nat 10 remove B").moves
-  expect moves.map(move => "{move.at} {move.action} {move.place}")
-    == ["0 add 0", "10000 remove 0", "10000 add 1", "10000 add 0", "10000 remove 1"]
+  expect moves.map(move => "{move.at} {move.action} {move.piece}") == [
+    "0 add toy(0)",
+    "10000 remove toy(0)",
+    "10000 add toy(1)",
+    "10000 add toy(0)",
+    "10000 remove toy(1)",
+  ]
 }
 
 test "a file from Windows reads the same" {

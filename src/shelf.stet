@@ -39,7 +39,7 @@ pub fn perform(plan: Plan, seed: Int) -> List<Diary> uses nothing {
   claim never uses Toy.hear except [deliver]
 
   var places = List.filled_by(plan.creatures.size, at => Place.new(plan.creatures, at, seed))
-  var air = Air.new(plan.sight, []), outgoing = List<(ToyId, Frame)>(), next_move = 0
+  var air = Air.new(plan.sight, plan.screens), outgoing = List<(ToyId, Frame)>(), next_move = 0
   for now in 0..plan.end {
     invariant every place in places { place.is_sound(plan.book) }
 
@@ -60,15 +60,16 @@ pub fn perform(plan: Plan, seed: Int) -> List<Diary> uses nothing {
 
     while plan.moves.get(next_move) is some(move) and move.at <= now {
       next_move += 1
-      match move.action {
-        :add => {
-          places[move.place].switch_on(now)
-          air.add(move.place)
+      match (move.piece, move.action) {
+        (:toy(at), :add) => {
+          places[at].switch_on(now)
+          air.add(at)
         }
-        :remove => {
-          places[move.place].switch_off(now)
-          air.remove(move.place)
+        (:toy(at), :remove) => {
+          places[at].switch_off(now)
+          air.remove(at)
         }
+        (:screen(at), action) => air.move_screen(at, is_standing: action == :add)
       }
     }
   }
@@ -82,9 +83,18 @@ fn deliver(flash: Flash, edit places: [Place], plan: Plan, now: Ms) {
   proved require places.size <= max_toys
   proved require every place in places { place.is_sound(plan.book) }
 
-  // Only a toy that could receive the frame, by the plan's lines of sight, is marked as clear.
+  // Only a toy that could receive the frame, by the plan's lines of sight and screens, is marked as
+  // clear.
   proved require every toy: ToyId {
-    if has(flash.clear, toy) { flash.could_reach(toy, plan.sight, []) }
+    if has(flash.clear, toy) { flash.could_reach(toy, plan.sight, plan.screens) }
+  }
+
+  // Any other toy in its audience saw all of it too, but also a second light that no screen hid.
+  proved require every toy: ToyId {
+    if has(flash.audience, toy) {
+      flash.was_seen_by(toy, plan.sight, plan.screens)
+        and (has(flash.clear, toy) or flash.was_jammed_at(toy, plan.sight, plan.screens))
+    }
   }
 
   // The air and the shelf agree that those toys are there.
@@ -99,6 +109,14 @@ fn deliver(flash: Flash, edit places: [Place], plan: Plan, now: Ms) {
       before is some(toy) and place.toy == after_hearing(toy, flash.frame, plan.book)
     } else {
       place.toy == before
+    }
+  }
+
+  // A frame that was hidden from a toy counts there as neither received nor lost.
+  claim every at, place in places {
+    before = (old places)[at].diary
+    if not flash.was_seen_by(u8(at), plan.sight, plan.screens) {
+      place.diary.received == before.received and place.diary.lost == before.lost
     }
   }
 

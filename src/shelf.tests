@@ -1,8 +1,11 @@
-import ./air { Sight, link }
+import ./air { Sight, Toys, link }
 import ./diary { SungPhrase }
 import ./pitch { Range }
-import ./plan { Action, ClockError, Move }
-import ./samples { FewOctaves, Reach, any_note, book_of, most_parts, round, voice_for }
+import ./plan { Action, ClockError, Move, Piece }
+import ./samples {
+  FewOctaves, Reach, any_note, book_of, is_on_shelf, most_parts, round, sees, voice_for,
+}
+import ./screen { Screen }
 import ./song { Note, Octave, Part, Song }
 import ./voice { Cue, grace_ms }
 
@@ -27,7 +30,8 @@ fn plan_for(voices: [Range], layout: Layout, octaves: [Octave], end: Ms) -> Plan
     book: book_of([round(octaves, times: 100)]),
     creatures: voices.map(range => Creature { name: "toy", range }),
     sight: layout.sight(voices.size),
-    moves: List.filled_by(voices.size, at => Move { at: 0, action: :add, place: u8(at) }),
+    screens: [],
+    moves: List.filled_by(voices.size, at => Move { at: 0, action: :add, piece: :toy(u8(at)) }),
     end,
   }
 }
@@ -107,7 +111,7 @@ test "a clock that the plan leaves out is up to half a percent fast or slow" {
 }
 
 fn Plan.move(edit self, at: Ms, action: Action, place: ToyId) {
-  @moves.push(Move { at, action, place })
+  @moves.push(Move { at, action, piece: :toy(place) })
 }
 
 test "when the leader goes, the others miss nothing, and elect another" (
@@ -389,10 +393,13 @@ fn perform_plainly(plan: Plan, seed: Int) -> List<Diary> {
       others = log[..index] + log[index + 1..]
       for at, edit place in places {
         if place.toy is none or added[at] >= burst.start { continue }
-        if not plan.sees(at, burst.sender) { continue }
+        airtime = List.filled_by(burst.end - burst.start, ms => burst.start + ms)
+        if not airtime.all(ms => sees(plan, at, burst.sender, ms)) { continue }
         is_jammed = others.any(other => {
-          max(other.start, burst.start) < min(other.dark, burst.end)
-            and (other.sender == at or plan.sees(at, other.sender))
+          airtime.any(ms => {
+            other.start <= ms < other.dark
+              and (other.sender == at or sees(plan, at, other.sender, ms))
+          })
         })
 
         if is_jammed { place.diary.count_lost(now) } else { place.hear(burst.frame, plan.book) }
@@ -401,13 +408,14 @@ fn perform_plainly(plan: Plan, seed: Int) -> List<Diary> {
 
     for move in plan.moves {
       if move.at != now { continue }
+      :toy(at) = move.piece else continue
       if move.action == :add {
-        places[move.place].switch_on(now)
-        added[move.place] = now
+        places[at].switch_on(now)
+        added[at] = now
       } else {
-        places[move.place].switch_off(now)
+        places[at].switch_off(now)
         for edit burst in log {
-          if burst.sender == move.place { burst.dark = min(burst.dark, now) }
+          if burst.sender == at { burst.dark = min(burst.dark, now) }
         }
       }
     }
@@ -418,8 +426,6 @@ fn perform_plainly(plan: Plan, seed: Int) -> List<Diary> {
   for edit place in places { place.switch_off(plan.end) }
   places.map(place => place.diary)
 }
-
-fn Plan.sees(self, toy: Size, sender: Size) -> Bool { (@sight[sender] >> toy) & 1 == 1 }
 
 test "toys hear just what a plain log of the frames says that they could" (
   guests: Guests,
@@ -442,4 +448,46 @@ test "the same goes for a crowd whose toys keep being snatched and put back" {
   diaries = perform(plan, 1)
   expect diaries.any(diary => diary.lost > 0)
   expect diaries == perform_plainly(plan, 1)
+}
+
+// Each toy is on a screen's near side, its far side or neither.
+fn screen_of(near: Toys, far: Toys) -> Screen { Screen { name: "screen", near, far: far & ~near } }
+
+// Adds the screen if it's away after the moves so far, and otherwise removes it.
+fn Plan.flip_screen(edit self, at: Ms, which: Size) {
+  piece = Piece.screen(u8(which))
+  @moves.push(Move { at, action: if is_on_shelf(self, piece, at) { :remove } else { :add }, piece })
+  @moves.sort_by(move => move.at)
+}
+
+test "the same goes for a crowd whose screens flicker in the middle of frames" (
+  sides: [(u16, u16); 3],
+  layout: Layout,
+  seed: u8,
+) {
+  set_time_limit(120s)
+  var plan = plan_for([any_note; 16], layout, [0; 8], 4000)
+  plan.screens = [screen_of(0x00ff, 0xff00)] + sides.map(((near, far)) => screen_of(near, far))
+  var rng = random.new(seed), now = 3000
+  while now < 3900 {
+    plan.flip_screen(now, rng.below(4))
+    if rng.below(10) == 0 {
+      snatched = u8(rng.below(16))
+      plan.move(now, :remove, snatched)
+      plan.move(now, :add, snatched)
+    }
+
+    now += rng.below(6)
+  }
+
+  expect perform(plan, seed) == perform_plainly(plan, seed)
+}
+
+test "a screen that's always there is like having no line of sight" (seed: u8) {
+  var screened = plan_for([any_note; 6], :open, [0, 0, 0], 12_000), apart = copy screened
+  screened.screens = [screen_of(0b000111, 0b111000)]
+  screened.flip_screen(0, 0)
+  apart.sight = Layout.open.sight(3)
+  link(edit apart.sight, [3, 4, 5])
+  expect perform(screened, seed) == perform(apart, seed)
 }
