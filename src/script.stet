@@ -1,10 +1,10 @@
 // Reads a shelf file, whose format README.md describes, into a plan.
-import ./air { Sight, link }
+import ./air { Sight, Toys, link, only }
 import ./beat { ToyId, max_toys }
 import ./notation { Tempo, WrittenNote }
 import ./pitch
 import ./plan { Action, Creature, Move, Ms, Piece, Plan }
-import ./screen { Screen }
+import ./screen { Screen, max_screens }
 import ./song { Delay, Octave, Part, Phrase, Phrases, Song, Songbook, Times, max_parts }
 
 // A mistake with no line is in the file as a whole.
@@ -88,15 +88,20 @@ fn Draft.read(edit self, line: Line) {
       link(edit sight, line.words.map(name => @place_of(name, line)))
       @sight = sight
     }
+    "screen" => @read_screen(line)
     "at" => @read_moves(line)
     "end" => {
       [word] = line.words else fail line.mistake("expected `end TIME`")
       if @end is not none { fail line.mistake("there's already an `end` line") }
       @end = line.time(word)
     }
-    else => fail line.mistake(
-      "expected song, tempo, times, phrase, part, toy, sight, at or end, but found `{line.keyword}`"
-    )
+    else => {
+      // A file with no screens gets the messages that it always has.
+      layout = if @screens.is_empty() { "toy, sight" } else { "toy, sight, screen" }
+      fail line.mistake(
+        "expected song, tempo, times, phrase, part, {layout}, at or end, but found `{line.keyword}`"
+      )
+    }
   }
 }
 
@@ -195,7 +200,7 @@ fn SongDraft.finish(self) -> Song {
 fn Draft.read_toy(edit self, line: Line) {
   usage = line.mistake("expected `toy NAME LOW-HIGH [clock PERCENT]`")
   [name, written_range, ..] = line.words else fail usage
-  if @creatures.any(toy => toy.name == name) { fail line.mistake("there's already a toy `{name}`") }
+  @check_new_name(name, line)
   if @creatures.size == max_toys { fail line.mistake("there can be at most {max_toys} toys") }
   range = pitch.parse_range(written_range)
     else fail line.mistake("expected a range from low to high, such as G3-C5")
@@ -207,6 +212,43 @@ fn Draft.read_toy(edit self, line: Line) {
   }
 
   @creatures.push(creature)
+}
+
+fn Draft.read_screen(edit self, line: Line) {
+  usage = line.mistake("expected `screen NAME TOY...` or `screen NAME TOY... from TOY...`")
+  name = line.words.first() else fail usage
+  @check_new_name(name, line)
+  if @screens.size == max_screens {
+    fail line.mistake("there can be at most {max_screens} screens")
+  }
+
+  var sides: List<Toys> = [0]
+  for word in line.words[1..] {
+    if word == "from" {
+      sides.push(0)
+      continue
+    }
+
+    toy = only(@place_of(word, line))
+    if sides.any(side => side & toy != 0) { fail line.mistake("this screen names `{word}` twice") }
+    sides[sides.size - 1] |= toy
+  }
+
+  if sides.has(0) { fail usage }
+  @screens.push(match sides {
+    [near] => Screen { name, near, far: ~near }  // This takes in toys that are declared later.
+    [near, far] => Screen { name, near, far }
+    else => fail usage
+  })
+}
+
+// An `at` line can name either a toy or a screen, so no two of them share a name.
+fn Draft.check_new_name(self, name: Str, line: Line) {
+  match @piece_named(name) {
+    some(:toy(_)) => fail line.mistake("there's already a toy `{name}`")
+    some(:screen(_)) => fail line.mistake("there's already a screen `{name}`")
+    none => {}
+  }
 }
 
 fn Draft.pieces(self) -> List<Piece> {
@@ -221,10 +263,17 @@ fn Draft.name_of(self, piece: Piece) -> Str {
   }
 }
 
+fn Draft.piece_named(self, name: Str) -> Piece? {
+  if @creatures.find_where(toy => toy.name == name) is some(at) { return :toy(u8(at)) }
+  :screen(u8(try @screens.find_where(screen => screen.name == name)))
+}
+
 fn Draft.place_of(self, name: Str, line: Line) -> ToyId {
-  place = @creatures.find_where(toy => toy.name == name)
-    else fail line.mistake("no `toy` line above names `{name}`")
-  u8(place)
+  match @piece_named(name) {
+    some(:toy(place)) => place
+    some(:screen(_)) => fail line.mistake("`{name}` is a screen, and only a toy can go here")
+    none => fail line.mistake("no `toy` line above names `{name}`")
+  }
 }
 
 fn Draft.read_moves(edit self, line: Line) {
@@ -232,8 +281,10 @@ fn Draft.read_moves(edit self, line: Line) {
   [time, verb, _, ..] = line.words else fail usage
   action = Action.from_name(verb) else fail usage
   at = line.time(time)
+  kinds = if @screens.is_empty() { "`toy`" } else { "`toy` or `screen`" }
   for name in line.words[2..] {
-    @moves.push((line.number, Move { at, action, piece: :toy(@place_of(name, line)) }))
+    piece = @piece_named(name) else fail line.mistake("no {kinds} line above names `{name}`")
+    @moves.push((line.number, Move { at, action, piece }))
   }
 }
 

@@ -17,9 +17,10 @@ const sample = """
   toy Bo C3-C4
   sight Pip Mo
   sight Mo Bo
+  screen Book Pip from Mo Bo
   at 1:00 add Pip
   at 30 remove Pip
-  at 2.5 add Bo
+  at 2.5 add Bo Book
   end 2:00
   """
 
@@ -39,9 +40,11 @@ test "every kind of line" {
     "0 add toy(0)",
     "0 add toy(1)",
     "2500 add toy(2)",
+    "2500 add screen(0)",
     "30000 remove toy(0)",
     "60000 add toy(0)",
   ]
+  expect plan.screens == [Screen { name: "Book", near: 0b001, far: 0b110 }]
   expect plan.end == 120_000
 }
 
@@ -101,6 +104,76 @@ test "a mistake in a line is reported with its number" {
   )
 
   expect complaint(least + line).starts_with("7: {start}")
+}
+
+test "a screen with no `from` hides its toys from all others, even those declared later" {
+  plan = parse(least + "screen Box A B\ntoy C C4-C5")
+  expect screen.view_past(plan.screens, 1, plan.sight)[..3] == [0b010, 0b001, 0b000]
+}
+
+test "a screen is there from the start, unless its first move adds it" {
+  moves = parse(least + "screen X A\nscreen Y A\nscreen Z A\nat 2 add Y Z\nat 1 remove Z A").moves
+  expect moves[2..].map(move => "{move.at} {move.action} {move.piece}") == [
+    "0 add screen(0)",
+    "0 add screen(2)",
+    "1000 remove screen(2)",
+    "1000 remove toy(0)",
+    "2000 add screen(1)",
+    "2000 add screen(2)",
+  ]
+}
+
+test "a mistake with a screen is reported with its line's number" {
+  (line, start) = each(
+    ("screen", "expected `screen NAME"),
+    ("screen Book", "expected `screen NAME"),
+    ("screen Book from", "expected `screen NAME"),
+    ("screen Book from A", "expected `screen NAME"),
+    ("screen Book A from", "expected `screen NAME"),
+    ("screen Book A from from B", "expected `screen NAME"),
+    ("screen Book A from B from", "expected `screen NAME"),
+    ("screen Book A from B from C", "expected `screen NAME"),
+    ("screen Book A A", "this screen names `A` twice"),
+    ("screen Book A from B B", "this screen names `B` twice"),
+    ("screen Book A B from B", "this screen names `B` twice"),
+    ("screen A B", "there's already a toy `A`"),
+    ("screen Hand B", "there's already a screen `Hand`"),
+    ("toy Hand C4-C5", "there's already a screen `Hand`"),
+    ("screen Book Hand", "`Hand` is a screen"),
+    ("screen Book A from Hand", "`Hand` is a screen"),
+    ("sight A Hand", "`Hand` is a screen"),
+    ("screen Book Book", "no `toy` line above names `Book`"),
+    ("screen Book A from Z\ntoy Z C4-C5", "no `toy` line above names `Z`"),
+    ("at 1 add Z\nscreen Z A", "no `toy` or `screen` line above names `Z`"),
+    ("at 11 add Hand", "this comes after the end"),
+    ("at 1 add Hand Hand", "Hand is already on the shelf"),
+    ("at 2 remove Hand\nat 1 remove A Hand", "Hand isn't on the shelf"),
+    ("scren Book A", "expected song, tempo, times, phrase, part, toy, sight, screen, at or end"),
+  )
+
+  expect complaint(least + "toy C C4-C5\nscreen Hand A\n" + line).starts_with("9: {start}")
+}
+
+test "a file with no screens gets no message that speaks of them" {
+  expect complaint(least + "at 1 add Z") == "7: no `toy` line above names `Z`"
+  expect complaint("sing")
+    == "1: expected song, tempo, times, phrase, part, toy, sight, at or end, but found `sing`"
+}
+
+test "on a `screen` line, `from` never names a toy" {
+  file = least + "toy from C4-C5\n"
+  expect parse(file + "screen X A from B").screens == [Screen { name: "X", near: 0b01, far: 0b10 }]
+  expect complaint(file + "screen X from").starts_with("8: expected `screen NAME")
+  expect complaint(file + "screen X A from from").starts_with("8: expected `screen NAME")
+  expect parse(least + "screen from A from B").screens[0].name == "from"
+}
+
+test "there can be sixteen screens, besides sixteen toys" {
+  full = least
+    + List.filled_by(16, i => "screen S{i} A\n").join("")
+    + List.filled_by(14, i => "toy T{i} C4-C5\n").join("")
+  expect parse(full).moves.size == 32
+  expect complaint(full + "screen Last A") == "37: there can be at most 16 screens"
 }
 
 test "a second setting is refused, but a bad number is reported first" {
