@@ -200,3 +200,87 @@ test "whatever the outputs are called, both are written or the run is refused" w
     }
   })
 }
+
+const round = """
+  song Round
+    times 20
+    phrase C4 D4 E4 C4
+    phrase E4 F4 G4:2
+    part low
+    part high octave +1
+  """
+
+// Runs a file that has this below `round`.
+fn expect_report(rest: Str, options: Str, expected: Str) {
+  with_tool(() => {
+    write_file("a.shelf", "{round}\n{rest}\n")
+    expect run_command("a.shelf {options}") == CommandResult { stdout: expected + "\n" }
+  })
+}
+
+test "a screen that's there for a millisecond hides a message, and each stay is reported"
+    with scenarios {
+  rest = """
+      part deep after 0 octave -1
+    toy Bruno E2-C4 clock 0%
+    toy Moss G3-C5 clock 0%
+    toy Pip G4-C6 clock 0%
+    sight Bruno Moss
+    sight Moss Pip
+    screen Wing Moss Bruno from Pip
+    at 5.191 add Wing
+    at 5.192 remove Wing
+    at 5.353 add Wing
+    at 5.354 remove Wing
+    at 5.534 add Wing
+    at 5.535 remove Wing
+    at 5.721 add Wing
+    at 5.721 remove Wing
+    at 16.546 add Wing
+    at 16.548 remove Wing
+    at 26.958 add Wing
+    at 26.959 remove Wing
+    end 30
+    """
+  expected = """
+    Bruno (E2-C4, clock +0.00%)
+      0:00.0 to 0:30.0  on the shelf
+      0:02.4 to 0:30.0  leads
+      0:04.4 to 0:30.0  Round, deep: 13 phrases from no. 1, cut off
+      messages: 117 sent, 103 received, 3 lost to collisions
+
+    Moss (G3-C5, clock +0.00%)
+      0:00.0 to 0:30.0  on the shelf
+      0:04.4 to 0:30.0  Round, low: 13 phrases from no. 1, cut off
+      messages: 106 sent, 214 received, 8 lost to collisions
+
+    Pip (G4-C6, clock +0.00%)
+      0:00.0 to 0:30.0  on the shelf
+      0:02.3 to 0:02.5  leads
+      0:06.4 to 0:30.0  Round, high: 12 phrases from no. 1, cut off
+      messages: 108 sent, 102 received, 4 lost to collisions
+
+    Wing (screen)
+      0:05.1 to 0:05.1  on the shelf
+      0:05.3 to 0:05.3  on the shelf
+      0:05.5 to 0:05.5  on the shelf
+      0:05.7 to 0:05.7  on the shelf
+      0:16.5 to 0:16.5  on the shelf
+      0:26.9 to 0:26.9  on the shelf
+    """
+  expect_report(rest, "", expected)
+}
+
+test "a mistake with a screen is refused, with its line's number" with scenarios {
+  rest = each(
+    "screen Hand Pip\nscreen Book Moss Pip from Pip",
+    "screen Bruno Pip\ntoy Bruno E2-C4 clock 0%",
+    "screen Hand Pip\nat 20 remove Hand\nat 10 remove Moss Hand",
+  )
+  with_tool(() => {
+    toys = "toy Moss G3-C5 clock 0%\ntoy Pip G4-C6 clock 0%"
+    write_file("a.shelf", "{round}\n{toys}\n{rest}\nend 30\n")
+    ran = run_command("a.shelf")
+    expect ran.exit_code == 1 and ran.stdout == "" and ran.stderr.starts_with("shelf: a.shelf:10: ")
+  })
+}

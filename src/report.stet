@@ -3,6 +3,7 @@ import ./diary { Diary, Span, SungPhrase }
 import ./notation { clock_text, time_text }
 import ./plan { Creature, Plan }
 import ./song { Songbook }
+import ./timeline
 import ./voice { Cue }
 
 // Phrases that are closer together than this were sung without a break.
@@ -12,6 +13,13 @@ pub fn text(plan: Plan, diaries: [Diary]) -> Text {
   var sections = List<Text>()
   for place, diary in diaries {
     sections.push(section(plan.creatures[place], diary, plan.book))
+  }
+
+  for at, screen in plan.screens {
+    stays = timeline.stays(plan, :screen(u8(at)))
+    sections.push(
+      "{screen.name} (screen)\n" + stays.map(stay => row(stay, "on the shelf")).join("")
+    )
   }
 
   unsung = unreachable_parts(plan)
@@ -27,13 +35,14 @@ fn section(creature: Creature, diary: Diary, book: Songbook) -> Text {
   rows.sort_by(((span, _)) => span.from)
 
   var lines = "{creature.name} ({creature.range}, clock {clock_text(diary.clock)})\n"
-  for (span, what) in rows {
-    from = time_text(span.from, with_tenths: true)
-    lines += "  {from} to {time_text(span.to, with_tenths: true)}  {what}\n"
-  }
-
+  for (span, what) in rows { lines += row(span, what) }
   lines
     + "  messages: {diary.sent} sent, {diary.received} received, {diary.lost} lost to collisions\n"
+}
+
+fn row(span: Span, what: Str) -> Text {
+  from = time_text(span.from, with_tenths: true)
+  "  {from} to {time_text(span.to, with_tenths: true)}  {what}\n"
 }
 
 // Returns where each unbroken run of one part starts and ends in the list.

@@ -1,6 +1,8 @@
 // Songs, voices and plain models that the tests share.
+import ./air { Sight, link }
 import ./pitch { Range }
-import ./plan { Piece, Plan }
+import ./plan { Creature, Move, Piece, Plan }
+import ./screen { Screen }
 import ./song { Note, Octave, Part, Phrase, Song, Songbook }
 
 pub const any_note = Range { low: 12, high: 119 }
@@ -67,4 +69,54 @@ pub fn sees(plan: Plan, toy: Size, other: Size, ms: Int) -> Bool {
   }
 
   true
+}
+
+// A generated shelf of six toys and three screens, which come and go, often at the same moment.
+pub type Script {
+  blind_pairs: u16,
+  sides: [(u8, u8); 3],
+  is_on: [Bool; 9],
+  flips: Flips,
+  last_steps: Steps,
+}
+
+type Steps = Int where 0 <= it <= 2
+type Flips = List<(u8, Steps)> where it.size <= 30
+
+pub fn Script.plan(self, step_ms: Int) -> Plan {
+  var sight: Sight = [0; 16], pair = 0
+  for toy in 0..6 {
+    for other in 0..toy {
+      if not is_in(@blind_pairs, pair) { link(edit sight, [u8(toy), u8(other)]) }
+      pair += 1
+    }
+  }
+
+  pieces =
+    List.filled_by(9, at => if at < 6 { Piece.toy(u8(at)) } else { Piece.screen(u8(at - 6)) })
+  var moves = List<Move>(), is_on = @is_on, now = 0
+  for at, piece in pieces {
+    if is_on[at] { moves.push(Move { at: 0, action: :add, piece }) }
+  }
+
+  for (which, steps) in @flips {
+    at = which % 9
+    now += steps * step_ms
+    moves.push(Move { at: now, action: if is_on[at] { :remove } else { :add }, piece: pieces[at] })
+    is_on[at] = not is_on[at]
+  }
+
+  Plan {
+    book: book_of([round([0, 0])]),
+    creatures: List.filled_by(6, at => Creature { name: "T{at}", range: any_note }),
+    sight,
+    screens: @sides.map(((near, far)) => screen_of(near, far)),
+    moves,
+    end: now + @last_steps * step_ms,
+  }
+}
+
+// Each toy is on a screen's near side, its far side or neither.
+pub fn screen_of(near: u16, far: u16) -> Screen {
+  Screen { name: "Screen", near, far: far & ~near }
 }

@@ -1,11 +1,10 @@
-import ./air { Sight, Toys, link }
+import ./air { Sight, link }
 import ./diary { SungPhrase }
 import ./pitch { Range }
 import ./plan { Action, ClockError, Move, Piece }
 import ./samples {
-  FewOctaves, Reach, any_note, book_of, is_on_shelf, most_parts, round, sees, voice_for,
+  FewOctaves, Reach, any_note, book_of, is_on_shelf, most_parts, round, screen_of, sees, voice_for,
 }
-import ./screen { Screen }
 import ./song { Note, Octave, Part, Song }
 import ./voice { Cue, grace_ms }
 
@@ -449,9 +448,6 @@ test "the same goes for a crowd whose toys keep being snatched and put back" {
   expect diaries.any(diary => diary.lost > 0)
   expect diaries == perform_plainly(plan, 1)
 }
-
-// Each toy is on a screen's near side, its far side or neither.
-fn screen_of(near: Toys, far: Toys) -> Screen { Screen { name: "screen", near, far: far & ~near } }
 
 // Adds the screen if it's away after the moves so far, and otherwise removes it.
 fn Plan.flip_screen(edit self, at: Ms, which: Size) {
