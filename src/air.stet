@@ -13,6 +13,14 @@ pub type Toys = u16
 pub fn only(toy: ToyId) -> Toys { u16(1) << toy }
 pub fn has(toys: Toys, toy: ToyId) -> Bool { (toys >> toy) & 1 == 1 }
 
+pub fn with_bit(set: u16, member: ToyId, is_in: Bool) -> u16 {
+  claim every other: ToyId {
+    has(result, other) == if other == member { is_in } else { has(set, other) }
+  }
+
+  if is_in { set | only(member) } else { set & ~only(member) }
+}
+
 // For each toy, the others that can see its light.
 pub type Sight = [Toys; max_toys]
 
@@ -91,7 +99,7 @@ pub fn Air.move_screen(edit self, moved: ScreenId, is_standing: Bool) {
     has(@standing, other) == if other == moved { is_standing } else { has(old @standing, other) }
   }
 
-  @standing = if is_standing { @standing | only(moved) } else { @standing & ~only(moved) }
+  @standing = with_bit(@standing, moved, is_standing)
   @view = view_past(@screens, @standing, @sight)
 }
 

@@ -1,11 +1,12 @@
 // The chart of who sang what, as an SVG picture. It's laid out like a score, with a lane for each
-// toy, and a new row of lanes for each minute.
+// toy and each screen, and a new row of lanes for each minute.
 import markup
 import ./diary { Diary, Span, SungPhrase }
 import ./notation { clock_text, time_text }
 import ./plan { Plan, max_show_ms }
 import ./report { runs }
 import ./song { Song, max_parts }
+import ./timeline
 
 // Lengths are in tenths of a pixel.
 const margin = 240
@@ -27,6 +28,7 @@ const faint_ink = "#77727f"
 const on_shelf = "#f1ece1"
 const leading = "#e5a50a"
 const collision = "#c01c28"
+const screened = "#4a6b8a"
 
 // A pale color for each part's phrases, and a dark one for its notes.
 const part_colors: [(Str, Str); max_parts] = [
@@ -46,22 +48,33 @@ type Strip { from: Int, ms: Int, y: Int }
 pub fn write<E>(plan: Plan, diaries: [Diary], add: fn([u8]) fails E) {
   row_ms = plan.end.round_up(10_000).clamp(10_000, 60_000)
   rows = max(plan.end.ceil_div(row_ms), 1)
-  row_height = axis_height + diaries.size * lane_height + margin
+  row_height = axis_height + (diaries.size + plan.screens.size) * lane_height + margin
   height = legend_height + rows * row_height
   add("<svg xmlns='http://www.w3.org/2000/svg' width='{width / 10}' height='{height / 10}' ")
   add("viewBox='0 0 {width} {height}' font-family='sans-serif'>\n")
   add(rectangle(0, 0, width, height, "#fffdf8").xml())
-  add(legend().xml())
+  add(legend(has_screens: not plan.screens.is_empty()).xml())
 
   run_lists = diaries.map(diary => runs(diary.phrases, plan.book))
+  screened_times = timeline.screened_times(plan)
+  screen_stays = List.filled_by(plan.screens.size, at => timeline.stays(plan, :screen(u8(at))))
   for index in 0..rows {
     row = Strip { from: index * row_ms, ms: row_ms, y: legend_height + index * row_height }
     add(row.axis(plan.end).xml())
     for place, diary in diaries {
-      lane = Strip { ..row, y: row.y + axis_height + place * lane_height }
-      add(lane.heading(plan.creatures[place].name, diary).xml())
-      add(lane.marks(diary).xml())
+      lane = row.lane(place)
+      add(
+        lane.heading(plan.creatures[place].name, "{diary.range}, {clock_text(diary.clock)}").xml()
+      )
+      add(lane.stays(diary.stays).xml())
+      add(lane.marks(diary, screened_times[place]).xml())
       add(lane.singing(diary, run_lists[place], plan).xml())
+    }
+
+    for at, screen in plan.screens {
+      lane = row.lane(diaries.size + at)
+      add(lane.heading(screen.name, "screen").xml())
+      add(lane.stays(screen_stays[at]).xml())
     }
   }
 
@@ -85,14 +98,19 @@ fn shortened(text: Str, letters: Int) -> Text {
   kept + "…"
 }
 
-fn legend() -> Html {
+fn legend(has_screens: Bool) -> Html {
   var svg = label(margin, 360, 200, ink, "Who sang what"), x = 4300
-  keys = [
+  var keys: List<(Str, Str)> = [
     (part_colors[0].0, "a phrase, with its number and notes"),
     (on_shelf, "on the shelf"),
     (leading, "leading"),
     (collision, "lost a message to a collision"),
   ]
+  if has_screens {
+    keys.push((screened, "a screen hides another toy"))
+    x = 3300  // This makes room for it.
+  }
+
   for (color, meaning) in keys {
     svg.add(rectangle(x, 250, 130, 130, color))
     svg.add(label(x + 180, 355, 115, faint_ink, meaning))
@@ -100,6 +118,10 @@ fn legend() -> Html {
   }
 
   svg
+}
+
+fn Strip.lane(self, index: Int) -> Strip {
+  Strip { ..self, y: @y + axis_height + index * lane_height }
 }
 
 fn Strip.x(self, ms: Int) -> Int { lanes_left + (ms - @from).clamp(0, @ms) * lanes_width / @ms }
@@ -125,18 +147,21 @@ fn Strip.axis(self, end: Int) -> Html {
   svg
 }
 
-fn Strip.heading(self, name: Str, diary: Diary) -> Html {
+fn Strip.heading(self, name: Str, detail: Str) -> Html {
   var svg = label(margin, @y + 290, 140, ink, shortened(name, 14))
-  svg.add(label(margin, @y + 450, 100, faint_ink, "{diary.range}, {clock_text(diary.clock)}"))
+  svg.add(label(margin, @y + 450, 100, faint_ink, detail))
   svg
 }
 
-fn Strip.marks(self, diary: Diary) -> Html {
+fn Strip.stays(self, stays: [Span]) -> Html {
   var svg: Html = ""
-  for stay in @visible(diary.stays, span => span) {
-    svg.add(@bar(stay, 20, lane_height - 30, on_shelf))
-  }
+  for stay in @visible(stays, span => span) { svg.add(@bar(stay, 20, lane_height - 30, on_shelf)) }
+  svg
+}
 
+fn Strip.marks(self, diary: Diary, screened_times: [Span]) -> Html {
+  var svg: Html = ""
+  for time in @visible(screened_times, span => span) { svg.add(@bar(time, 20, 25, screened)) }
   for reign in @visible(diary.reigns, span => span) { svg.add(@bar(reign, marks_top, 40, leading)) }
   for at in @visible(diary.jams, at => Span { from: at, to: min(at + 1, max_show_ms) }) {
     svg.add(rectangle(@x(at), @y + marks_top + 50, 16, 45, collision))

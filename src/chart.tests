@@ -49,6 +49,53 @@ test "a show of any length can be drawn" (end: u16) {
   expect svg.ends_with("</svg>\n") and svg.contains(">Bo<") and not svg.contains("='-")
 }
 
+// Returns the corner and the width of each rectangle of this color, below the legend.
+fn bars(svg: Str, fill: Str) -> List<(Int, Int, Int)> {
+  svg.lines()
+    .filter(line => line.starts_with("<rect") and line.contains(fill))
+    .map(line => line.split('\'').filter_map(word => word.to_int()))
+    .map(numbers => (numbers[0], numbers[1], numbers[2]))
+    .filter(((_, y, _)) => y > legend_height)
+}
+
+// The bar that's expected at the top of a lane, on a chart with three of them and a minute to a
+// row.
+fn bar_at(row: Int, lane: Int, from_second: Int, to_second: Int) -> (Int, Int, Int) {
+  y = legend_height
+    + row * (axis_height + 3 * lane_height + margin)
+    + axis_height
+    + lane * lane_height
+  (lanes_left + 180 * from_second, y + 20, 180 * (to_second - from_second))
+}
+
+test "a screen has a lane below the toys, and marks those that it parts" {
+  moves = "at 10 add <Hand>\nat 20 remove <Hand>\nat 50 add <Hand>\nat 65 remove Bo"
+  (svg, _) = draw("{duet}\nscreen <Hand> Bo\n{moves}")
+  expect svg.count(">&lt;Hand&gt;<") == 2 and svg.count(">a screen hides another toy<") == 1
+  expect bars(svg, on_shelf) == [
+    bar_at(0, 0, 0, 60),
+    bar_at(0, 1, 0, 60),
+    bar_at(0, 2, 10, 20),
+    bar_at(0, 2, 50, 60),
+    bar_at(1, 0, 0, 10),
+    bar_at(1, 1, 0, 5),
+    bar_at(1, 2, 0, 10),
+  ]
+  expect bars(svg, screened) == [
+    bar_at(0, 0, 10, 20),
+    bar_at(0, 0, 50, 60),
+    bar_at(0, 1, 10, 20),
+    bar_at(0, 1, 50, 60),
+    bar_at(1, 0, 0, 5),
+    bar_at(1, 1, 0, 5),
+  ]
+}
+
+test "without screens, the chart says nothing of them" {
+  (svg, _) = draw(duet)
+  expect not svg.contains("screen") and not svg.contains(screened)
+}
+
 test "a label is shortened to fit" {
   expect shortened("Frère", 5) == "Frère" and shortened("Frère", 4) == "Frè…"
   expect shortened("Frère", 2) == ""

@@ -1,6 +1,35 @@
 // How the shelf stands from one moment to the next. This follows from the plan alone.
+import ./air { Toys, has, with_bit }
 import ./diary { Span }
 import ./plan { Ms, Piece, Plan }
+import ./screen { Screens, view_past }
+
+// A time in which no toy or screen moves.
+pub data Stretch { span: Span, present: Toys, standing: Screens }
+
+// Cuts the show at its moves. Each stretch is at least a millisecond long, and is as all the moves
+// at its start left it.
+pub fn stretches(plan: Plan) -> List<Stretch> {
+  var found = List<Stretch>(), from: Ms = 0, present: Toys = 0, standing: Screens = 0
+  for move in plan.moves {
+    if move.at >= plan.end { break }
+    if move.at > from {
+      found.push(Stretch { span: Span { from, to: move.at }, present, standing })
+      from = move.at
+    }
+
+    match move.piece {
+      :toy(at) => present = with_bit(present, at, move.action == :add)
+      :screen(at) => standing = with_bit(standing, at, move.action == :add)
+    }
+  }
+
+  if from < plan.end {
+    found.push(Stretch { span: Span { from, to: plan.end }, present, standing })
+  }
+
+  found
+}
 
 // Returns the times when a toy or a screen is on the shelf. A move at the very end doesn't happen.
 pub fn stays(plan: Plan, piece: Piece) -> List<Span> {
@@ -14,4 +43,23 @@ pub fn stays(plan: Plan, piece: Piece) -> List<Span> {
   }
 
   found
+}
+
+// Returns, for each toy, the times when a screen hides another toy that it would see.
+pub fn screened_times(plan: Plan) -> List<List<Span>> {
+  var times = List.filled(plan.creatures.size, List<Span>())
+  for stretch in stretches(plan) {
+    view = view_past(plan.screens, stretch.standing, plan.sight)
+    for toy, edit spans in times {
+      hidden = plan.sight[toy] & ~view[toy] & stretch.present
+      if hidden == 0 or not has(stretch.present, u8(toy)) { continue }
+      if spans.last()?.to == stretch.span.from {
+        spans[spans.size - 1].to = stretch.span.to
+      } else {
+        spans.push(stretch.span)
+      }
+    }
+  }
+
+  times
 }
