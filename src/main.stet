@@ -15,6 +15,7 @@ data Options {
   file: cli.File,
   sound: cli.File?,  // write the sound to this WAV file
   chart: cli.File?,  // draw the chart in this SVG file
+  groups: Bool,      // also report which toys were linked by sight, and who led them
   seed: Int = 1,     // choose the toys' random timings, and any clock errors that FILE leaves out
 }
 
@@ -52,7 +53,7 @@ fn run(options: Options) {
   }
 
   io.with_stdout(add => {
-    for line in report.text(plan, diaries).lines() {
+    for line in report.text(plan, diaries, with_groups: options.groups).lines() {
       add(printf.replace_control_chars(line) + "\n")
     }
   }) catch e {

@@ -1,5 +1,7 @@
 // The chart of who sang what, as text.
+import ./air { has }
 import ./diary { Diary, Span, SungPhrase }
+import ./groups { Group }
 import ./notation { clock_text, time_text }
 import ./plan { Creature, Plan }
 import ./song { Songbook }
@@ -9,7 +11,7 @@ import ./voice { Cue }
 // Phrases that are closer together than this were sung without a break.
 const breath_ms = 200
 
-pub fn text(plan: Plan, diaries: [Diary]) -> Text {
+pub fn text(plan: Plan, diaries: [Diary], with_groups: Bool = false) -> Text {
   var sections = List<Text>()
   for place, diary in diaries {
     sections.push(section(plan.creatures[place], diary, plan.book))
@@ -24,6 +26,11 @@ pub fn text(plan: Plan, diaries: [Diary]) -> Text {
 
   unsung = unreachable_parts(plan)
   if not unsung.is_empty() { sections.push(unsung) }
+  if with_groups {
+    rows = groups.find(plan).map(group => group_row(group, plan.creatures, diaries))
+    sections.push("Groups\n" + rows.join(""))
+  }
+
   sections.join("\n")
 }
 
@@ -38,6 +45,21 @@ fn section(creature: Creature, diary: Diary, book: Songbook) -> Text {
   for (span, what) in rows { lines += row(span, what) }
   lines
     + "  messages: {diary.sent} sent, {diary.received} received, {diary.lost} lost to collisions\n"
+}
+
+fn group_row(group: Group, creatures: [Creature], diaries: [Diary]) -> Text {
+  var names = List<Text>()
+  for place, creature in creatures {
+    if has(group.toys, u8(place)) { names.push(creature.name) }
+  }
+
+  lead = match group.lead(diaries) {
+    :nobody => "no leader"
+    :sole(toy, since) => "led by {creatures[toy].name} from {time_text(since, with_tenths: true)}"
+    :rivals(count) => "{count} leaders"
+  }
+
+  row(group.span, "{names.join(", ")}: {lead}")
 }
 
 fn row(span: Span, what: Str) -> Text {
