@@ -1,5 +1,6 @@
 import ./air { Sight, link }
 import ./diary { SungPhrase }
+import ./groups
 import ./pitch { Range }
 import ./plan { Action, ClockError, Move, Piece }
 import ./samples {
@@ -257,12 +258,17 @@ test "after any comings and goings, linked toys settle on one beat and the most 
 ) {
   set_time_limit(120s)
   octaves = few.map(octave => Octave(octave))
-  voices = guests.map(guest => guest.reach.voice())
   plan = party(guests, flips, octaves, 60_000)
   diaries = perform(plan, seed)
   for diary in diaries { expect_whole_phrases(diary, plan) }
-  sung = chord(diaries, 58_000)
-  expect leaders(diaries, 58_000) == 1
+  expect_settled(diaries, octaves, 58_000)
+}
+
+// Checks that these toys have one leader, one beat and as many parts as they can cover.
+fn expect_settled(diaries: [Diary], octaves: [Octave], ms: Int) {
+  voices = diaries.map(diary => diary.range)
+  sung = chord(diaries, ms)
+  expect leaders(diaries, ms) == 1
   expect parts_in(sung) == most_parts(octaves, voices)
   expect sung.size == voices.count(voice => most_parts(octaves, [voice]) == 1)
   expect sung.is_empty() or is_in_step(sung, 15)
@@ -486,4 +492,58 @@ test "a screen that's always there is like having no line of sight" (seed: u8) {
   apart.sight = Layout.open.sight(3)
   link(edit apart.sight, [3, 4, 5])
   expect perform(screened, seed) == perform(apart, seed)
+}
+
+type ScreenFlips = List<(u8, u16)> where it.size <= 10
+
+// The screens move up to eight seconds apart, so a cut may or may not last until a toy takes over.
+test "toys that are cut off finish their phrases, and every group that's left settles" (
+  guests: Guests,
+  few: Octaves,
+  flips: Flips,
+  sides: [(u16, u16); 3],
+  screen_flips: ScreenFlips,
+  seed: u8,
+) {
+  set_time_limit(120s)
+  octaves = few.map(octave => Octave(octave))
+  var plan = party(guests, flips, octaves, 0), now = 0
+  plan.book = book_of([round(octaves, times: 200)])
+  plan.screens =
+    [screen_of(sides[0].0, 0xffff)] + sides[1..].map(((near, far)) => screen_of(near, far))
+  for (which, delay) in screen_flips {
+    now += Int(delay) % 8000
+    plan.flip_screen(now, which % 3)
+  }
+
+  // The screens are left as they are for 35 seconds, and then they all go.
+  lifted = max(now, 25_000) + 35_000
+  for which in 0..3 {
+    if is_on_shelf(plan, :screen(u8(which)), now) { plan.flip_screen(lifted, which) }
+  }
+
+  plan.end = lifted + 35_000
+  diaries = perform(plan, seed)
+  for diary in diaries { expect_whole_phrases(diary, plan) }
+  for group in groups.find(plan) {
+    if group.span.to < lifted { continue }
+    members = List.filled_by(guests.size, at => at).filter(at => has(group.toys, u8(at)))
+    expect_settled(members.map(at => diaries[at]), octaves, group.span.to - 2000)
+  }
+}
+
+test "a row of sixteen that's cut anywhere, for any time, is soon together again" (
+  cut: u8,
+  cut_ms: u16,
+  seed: u8,
+) {
+  set_time_limit(120s)
+  var plan = sixteen_toys(:row)
+  plan.screens = [screen_of(u16(0x7fff) >> (cut % 15), 0xffff)]
+  plan.flip_screen(4000, 0)
+  plan.flip_screen(4000 + cut_ms, 0)
+  plan.end = 40_000 + Int(cut_ms)
+  diaries = perform(plan, seed)
+  for diary in diaries { expect_whole_phrases(diary, plan) }
+  expect_settled(diaries, [0; 8], plan.end - 2000)
 }
