@@ -2,6 +2,7 @@
 # Runs the largest shelf, with the worst clocks, for the longest time. Rare runs of collisions only
 # show at this size. The sound would be 4 GB, so the files are made and dropped.
 import os
+import random
 import subprocess
 from concurrent.futures import ThreadPoolExecutor
 
@@ -23,14 +24,18 @@ LAYOUTS = {
 OUTPUTS = {"open": ["--sound", "/dev/null"], "row": ["--chart", "/dev/null"], "star": []}
 
 
-def check(layout):
+def run(name, lines, options):
     parts = [f"part p{part} octave {part % 3 - 1}" for part in range(8)]
     toys = [f"toy T{toy} C2-C7 clock {'+-'[toy % 2]}1%" for toy in range(16)]
-    with open(f"{layout}.shelf", "w") as file:
-        file.write("\n".join([SONG, *parts, *toys, *LAYOUTS[layout], "end 9:00:00"]))
+    with open(f"{name}.shelf", "w") as file:
+        file.write("\n".join([SONG, *parts, *toys, *lines, "end 9:00:00"]))
 
-    command = [os.environ["PROGRAM"], f"{layout}.shelf", *OUTPUTS[layout]]
-    rows = subprocess.run(command, check=True, capture_output=True, text=True).stdout.splitlines()
+    command = [os.environ["PROGRAM"], f"{name}.shelf", *options]
+    return subprocess.run(command, check=True, capture_output=True, text=True).stdout.splitlines()
+
+
+def check(layout):
+    rows = run(layout, LAYOUTS[layout], OUTPUTS[layout])
 
     late_leaders = [row for row in rows if row.endswith("leads") and not row.startswith("  0:0")]
     assert late_leaders == [], (layout, late_leaders)
@@ -41,5 +46,29 @@ def check(layout):
     assert all(any(f" p{part}:" in row for row in whole_songs) for part in range(8)), layout
 
 
+# Each toy has a screen, and one of those moves every half second until the last minute.
+def check_screens():
+    lines = [f"screen S{toy} T{toy}" for toy in range(16)]
+    rng, standing, lifted = random.Random(1), set(), 9 * 3600 - 60
+    for half in range(2 * lifted):
+        screen = f"S{rng.randrange(16)}"
+        lines.append(f"at {half / 2} {'remove' if screen in standing else 'add'} {screen}")
+        standing ^= {screen}
+    lines += [f"at {lifted} remove {screen}" for screen in sorted(standing)]
+    rows = run("screens", lines, ["--groups", "--chart", "/dev/null"])
+
+    # Each toy's rows follow on from one another, from the start to the end.
+    reached = {f"T{toy}": "0:00.0" for toy in range(16)}
+    for row in rows[rows.index("Groups") + 1:]:
+        start, _, end, rest = row.split(maxsplit=3)
+        for toy in rest.split(":")[0].split(", "):
+            assert reached[toy] == start, row
+            reached[toy] = end
+    assert set(reached.values()) == {"9:00:00.0"}, reached
+    assert f"{', '.join(reached)}: led by " in rows[-1], rows[-1]
+
+
 with ThreadPoolExecutor() as pool:
+    screens = pool.submit(check_screens)
     list(pool.map(check, LAYOUTS))
+    screens.result()
