@@ -178,6 +178,10 @@ pub fn Air.tick(edit self) -> List<Flash> {
   }
 
   jammed = lit_twice(@flashes, @view)
+  prove every toy: ToyId {
+    has(jammed, toy) == (scene.lights_on(toy, @sight, @screens) > 1)
+  }
+
   for edit flash in @flashes {
     lit = @view[flash.sender]
     flash = Flash {

@@ -1,17 +1,49 @@
 // How the shelf stands from one moment to the next. This follows from the plan alone.
 import ./air { Toys, has, with_bit }
+import ./beat { ToyId }
 import ./diary { Span }
-import ./plan { Ms, Piece, Plan }
+import ./plan { Move, Ms, Piece, Plan }
 import ./screen { Screens, view_past }
 
 // A time in which no toy or screen moves.
 pub data Stretch { span: Span, present: Toys, standing: Screens }
 
+// Whether the last of these moves that names a toy or a screen adds it.
+spec fn is_left_on(moves: [Move], piece: Piece) -> Bool {
+  last = moves.last() else return false
+  if last.piece == piece { last.action == :add } else { is_left_on(moves[..moves.size - 1], piece) }
+}
+
+// Whether a toy or a screen is on the shelf in this millisecond of the show.
+pub spec fn is_there(plan: Plan, piece: Piece, ms: Int) -> Bool {
+  made = plan.moves.find_where(move => move.at > ms) else plan.moves.size
+  0 <= ms < plan.end and is_left_on(plan.moves[..made], piece)
+}
+
+pub spec fn Stretch.is_true_of(self, plan: Plan) -> Bool {
+  @span.from < @span.to and every ms in @span.from..@span.to {
+    every at: ToyId {
+      has(@present, at) == is_there(plan, :toy(at), ms)
+        and has(@standing, at) == is_there(plan, :screen(at), ms)
+    }
+  }
+}
+
 // Cuts the show at its moves. Each stretch is at least a millisecond long, and is as all the moves
 // at its start left it.
 pub fn stretches(plan: Plan) -> List<Stretch> {
+  claim (result.first()?.span.from else 0) == 0 and (result.last()?.span.to else 0) == plan.end
+  claim every at in 1..result.size { result[at].span.from == result[at - 1].span.to }
+  claim every stretch in result { stretch.is_true_of(plan) }
+
   var found = List<Stretch>(), from: Ms = 0, present: Toys = 0, standing: Screens = 0
-  for move in plan.moves {
+  for done, move in plan.moves {
+    invariant every earlier in plan.moves[..done] { earlier.at <= from }
+    invariant every at: ToyId {
+      has(present, at) == is_left_on(plan.moves[..done], :toy(at))
+        and has(standing, at) == is_left_on(plan.moves[..done], :screen(at))
+    }
+
     if move.at >= plan.end { break }
     if move.at > from {
       found.push(Stretch { span: Span { from, to: move.at }, present, standing })
