@@ -156,10 +156,14 @@ pub fn Air.tick(edit self) -> List<Flash> {
     }
   }
 
-  // A toy that a frame was ever hidden from is out of its audience.
+  // A toy that a frame was ever hidden from is out of its audience, and only light that a toy saw
+  // spoils a frame there.
   claim every flash in result {
     every toy: ToyId {
-      if has(flash.audience, toy) { flash.was_seen_by(toy, @sight, @screens) }
+      if has(flash.audience, toy) {
+        flash.was_seen_by(toy, @sight, @screens)
+          and (has(flash.clear, toy) or flash.was_jammed_at(toy, @sight, @screens))
+      }
     }
   }
 
