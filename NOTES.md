@@ -1,7 +1,7 @@
 # Notes
 
 ## Open questions about the spec
-- Should the message for an unknown keyword always list `screen`? Every output has to stay exactly as it is without screens, so for now it's listed only below a `screen` line. The same goes for the message for an unknown name in an `at` line.
+None.
 
 ## Rules that must always hold
 1. A toy never sings a note outside its range.
@@ -11,13 +11,16 @@
 5. Toys that are linked by lines of sight end up with one leader and one beat, despite their clocks, in a row as on an open shelf. So do toys that are linked again after a screen has parted them.
 6. They end up covering as many parts as their ranges allow.
 7. A toy has a few dozen bytes of state, and its messages are tiny.
-8. A file that's accepted has no `tempo`, `times`, `after` or `octave` that another silently overrides.
+8. A file that's accepted has no `tempo`, `times`, `after`, `octave` or `transpose` that another silently overrides.
 9. A `tempo` or `times` never changes a phrase that's written above it.
 10. No light passes through a screen, either to deliver a message or to spoil one.
 11. At every moment, each toy on the shelf is in exactly one row of Groups.
+12. Every note that a toy sings is the written note, moved by just its part's octaves and semitones.
+13. `transpose 0` changes nothing.
 
 ## Other rules that a user would notice
-- Everyone in a round sings the same tune, so a part is that tune with a late entry and an octave, and the user gives both. A toy never changes the octave to suit itself.
+- Everyone in a round sings the same tune, so a part is that tune with a late entry and an interval, and the user gives both. A toy never changes the interval to suit itself.
+- Only the sum of a part's `octave` and `transpose` matters, even to the casting. So `transpose -12` gives the same run as `octave -1`.
 - A toy that's removed is switched off and falls silent at once, even if it's the leader. It's the toys that stay who finish their phrases.
 - There can be up to 16 toys, since a message has four bits for a toy's number.
 - Toys are numbered in advance, by their top notes, as if at the factory, and the casting relies on it. So declaring another toy, even out of sight, can change when the others send and which parts they sing.
@@ -42,5 +45,6 @@
 - A clock's error affects a toy's timing, but not its tuning. The group sings at its first leader's rate, and each later leader keeps what it had learned of that. So many quick takeovers can leave the tempo 2% off, which is more than any clock. The toys stay together.
 - A number that's out of range is reported as that, even in a setting that's also repeated or misplaced. A `tempo` or `times` that's both repeated and misplaced is reported as misplaced.
 - Moves at the same time happen in the file's order. Adding a toy that's there, removing one that isn't, or a move after the end is a mistake.
+- The messages for an unknown keyword, and for an unknown name in an `at` line, mention screens even in a file that has none.
 - An output replaces a file of that name, unless it's the shelf file or the other output. If the two only turn out to be one file once the chart is written, the chart stays and the run is refused.
 - An output can't be a pipe, or any device but /dev/null.
