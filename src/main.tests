@@ -472,3 +472,20 @@ test "an empty shelf has no groups" with scenarios {
     expect run_command("empty --groups").stdout == run_command("empty").stdout + "\nGroups\n"
   })
 }
+
+const canon = """
+  song Canon
+    tempo 120
+    times 1
+    phrase C4 D4 E4 r
+    phrase G4 F4 E4 C4
+  """
+
+test "a misspelled `screen` is told the right word, in a file with no other" with scenarios {
+  with_tool(() => {
+    write_file("a.shelf", "{canon}\npart lead\ntoy Moss C3-C6 clock 0%\nscren Hand Moss\nend 10\n")
+    ran = run_command("a.shelf")
+    expect ran.exit_code == 1 and ran.stdout == ""
+    expect ran.stderr.starts_with("shelf: a.shelf:8: ") and ran.stderr.contains("screen")
+  })
+}

@@ -96,11 +96,8 @@ fn Draft.read(edit self, line: Line) {
       @end = line.time(word)
     }
     else => {
-      // A file with no screens gets the messages that it always has.
-      layout = if @screens.is_empty() { "toy, sight" } else { "toy, sight, screen" }
-      fail line.mistake(
-        "expected song, tempo, times, phrase, part, {layout}, at or end, but found `{line.keyword}`"
-      )
+      keywords = "song, tempo, times, phrase, part, toy, sight, screen, at or end"
+      fail line.mistake("expected {keywords}, but found `{line.keyword}`")
     }
   }
 }
@@ -281,9 +278,9 @@ fn Draft.read_moves(edit self, line: Line) {
   [time, verb, _, ..] = line.words else fail usage
   action = Action.from_name(verb) else fail usage
   at = line.time(time)
-  kinds = if @screens.is_empty() { "`toy`" } else { "`toy` or `screen`" }
   for name in line.words[2..] {
-    piece = @piece_named(name) else fail line.mistake("no {kinds} line above names `{name}`")
+    piece =
+      @piece_named(name) else fail line.mistake("no `toy` or `screen` line above names `{name}`")
     @moves.push((line.number, Move { at, action, piece }))
   }
 }

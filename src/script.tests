@@ -154,10 +154,10 @@ test "a mistake with a screen is reported with its line's number" {
   expect complaint(least + "toy C C4-C5\nscreen Hand A\n" + line).starts_with("9: {start}")
 }
 
-test "a file with no screens gets no message that speaks of them" {
-  expect complaint(least + "at 1 add Z") == "7: no `toy` line above names `Z`"
-  expect complaint("sing")
-    == "1: expected song, tempo, times, phrase, part, toy, sight, at or end, but found `sing`"
+test "an unknown keyword, or name in an `at` line, mentions screens even if the file has none" {
+  keywords = "song, tempo, times, phrase, part, toy, sight, screen, at or end"
+  expect complaint(least + "at 1 add Z") == "7: no `toy` or `screen` line above names `Z`"
+  expect complaint("sing") == "1: expected {keywords}, but found `sing`"
 }
 
 test "on a `screen` line, `from` never names a toy" {
