@@ -200,7 +200,7 @@ fn Strip.phrase_box(self, phrase: SungPhrase, diary: Diary, song: Song) -> Html 
     svg.add(label(left + 20, @y + box_top + 90, 90, dark, number))
   }
 
-  lowest = 12 * song.parts[phrase.cue.part].octave + song.span.low
+  lowest = song.parts[phrase.cue.part].shift() + song.span.low
   semitones = max(song.span.high - song.span.low, 1)
   notes = @visible(diary.notes, note => note.span)
   for note in notes[notes.partition_point(note => note.span.from < phrase.span.from)..] {

@@ -1,5 +1,7 @@
+import ./samples { book_of }
 import ./script
 import ./shelf
+import ./song { Part, Transpose }
 
 // Two toys sing for 70 seconds, which takes two rows.
 const duet = """
@@ -66,6 +68,23 @@ fn bar_at(row: Int, lane: Int, from_second: Int, to_second: Int) -> (Int, Int, I
     + axis_height
     + lane * lane_height
   (lanes_left + 180 * from_second, y + 20, 180 * (to_second - from_second))
+}
+
+test "a transposed part's notes are drawn just where the written ones would be" (
+  transpose: Transpose,
+) {
+  plan = script.parse("song S\nphrase C4 E4 r G4\npart p octave -1\ntoy A C0-B8\nend 10")
+  written = plan.book.tracks[0].song
+  song = Song.new("S", written.phrases, [Part { ..written.parts[0], transpose }], written.times)
+  moved = Plan { ..plan, book: book_of([song]) }
+  expect bars(svg_of(plan), part_colors[0].1).size == 6
+  expect svg_of(moved) == svg_of(plan)
+}
+
+fn svg_of(plan: Plan) -> Text {
+  var svg = List<u8>()
+  write(plan, shelf.perform(plan, 1), bytes => svg.extend(bytes))
+  svg.utf8_lossy()
 }
 
 test "a screen has a lane below the toys, and marks those that it parts" {

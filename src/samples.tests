@@ -3,7 +3,7 @@ import ./air { Sight, link }
 import ./pitch { Range }
 import ./plan { Creature, Move, Piece, Plan }
 import ./screen { Screen }
-import ./song { Note, Octave, Part, Phrase, Song, Songbook }
+import ./song { Note, Octave, Part, Phrase, Song, Songbook, Transpose }
 
 pub const any_note = Range { low: 12, high: 119 }
 
@@ -15,12 +15,23 @@ pub fn voice_for(lowest: Octave, highest: Octave) -> Range {
 // Three one-second phrases that span C4 to G4, with a part for each octave. They enter a phrase
 // apart.
 pub fn round(octaves: [Octave], times: Int = 2) -> Song {
+  canon(octaves.map(octave => Interval { octave, transpose: 0 }), times)
+}
+
+pub data Interval { octave: Octave, transpose: Transpose }
+
+// The same round, with a part at each interval.
+pub fn canon(intervals: [Interval], times: Int = 2) -> Song {
   phrases: List<Phrase> = [
     [Note { pitch: 60, ms: 500 }, Note { pitch: 62, ms: 500 }],
     [Note { pitch: 64, ms: 250 }, Note { pitch: none, ms: 250 }, Note { pitch: 65, ms: 500 }],
     [Note { pitch: 67, ms: 1000 }],
   ]
-  parts = List.filled_by(octaves.size, i => Part { name: "part{i}", delay: i, octave: octaves[i] })
+  parts = List.filled_by(intervals.size, i => {
+    Interval { octave, transpose } = intervals[i]
+    Part { name: "part{i}", delay: i, octave, transpose }
+  })
+
   Song.new("Round", phrases, parts, times) catch e { panic("{e.message}") }
 }
 

@@ -19,6 +19,7 @@ pub type PhraseMs = Int where 250 <= it <= 60_000
 pub type Times = Int where 1 <= it <= max_loop_ms
 pub type Delay = Int where 0 <= it <= max_loop_ms
 pub type Octave = Int where -8 <= it <= 8
+pub type Transpose = Int where -12 <= it <= 12
 
 // A note with no pitch is a rest.
 pub data Note { pitch: Pitch?, ms: NoteMs }
@@ -27,8 +28,12 @@ pub type Phrase = List<Note> where 1 <= it.size <= 60_000
 pub type Phrases = List<Phrase> where 1 <= it.size <= 60_000
 pub type Parts = List<Part> where 1 <= it.size <= max_parts
 
-// A part sings the tune `delay` phrases after the song starts, moved up by `octave` octaves.
-pub data Part { name: Text, delay: Delay, octave: Octave }
+// A part sings the tune `delay` phrases after the song starts, moved up by `octave` octaves and
+// `transpose` semitones.
+pub data Part { name: Text, delay: Delay, octave: Octave, transpose: Transpose = 0 }
+
+// How many semitones above the written tune a part is, in all.
+pub fn Part.shift(self) -> Int { 12 * @octave + @transpose }
 
 pub type Song {
   pub readonly title: Text,
@@ -80,11 +85,13 @@ pub fn Song.fits(self, part: Size, voice: Range) -> Bool {
   require part < @parts.size
   claim result == every phrase in @phrases {
     every note in phrase {
-      if note.pitch is some(pitch) { voice.low <= pitch + 12 * @parts[part].octave <= voice.high }
+      if note.pitch is some(pitch) {
+        voice.low <= pitch + 12 * @parts[part].octave + @parts[part].transpose <= voice.high
+      }
     }
   }
 
-  shift = 12 * @parts[part].octave
+  shift = @parts[part].shift()
   voice.has(@span.low + shift) and voice.has(@span.high + shift)
 }
 

@@ -1,4 +1,4 @@
-import ./samples { book_of, round, voice_for }
+import ./samples { Interval, any_note, book_of, canon, round, voice_for }
 
 fn solo(phrases: Phrases) -> Song {
   Song.new("Solo", phrases, [Part { name: "lead", delay: 0, octave: 0 }], 1)
@@ -16,6 +16,26 @@ test "a part fits a voice that reaches its lowest and highest notes" {
   expect not song.fits(0, Range { low: 61, high: 67 })
   expect not song.fits(0, Range { low: 60, high: 66 })
   expect song.fits(1, voice_for(-1, -1)) and not song.fits(1, voice_for(0, 1))
+}
+
+test "a transposed part fits a voice that reaches its moved notes" {
+  song = canon([Interval { octave: -1, transpose: 7 }])
+  expect song.fits(0, Range { low: 55, high: 62 })
+  expect not song.fits(0, Range { low: 56, high: 119 })
+  expect not song.fits(0, Range { low: 12, high: 61 })
+}
+
+test "a part that's moved below C0 or above B8 fits nobody" {
+  (octave, transpose, is_in_reach) = each(
+    (-4, 0, true),
+    (-4, -1, false),
+    (-8, -12, false),
+    (4, 4, true),
+    (4, 5, false),
+    (8, 12, false),
+  )
+
+  expect canon([Interval { octave, transpose }]).fits(0, any_note) == is_in_reach
 }
 
 test "a part comes in late, sings the tune through, and stops" {

@@ -47,17 +47,17 @@ pub fn Voice.pitch(self, book: Songbook) -> Pitch? {
   // A toy never sings a note outside its range.
   claim if result is some(pitch) { @range.low <= pitch <= @range.high }
 
-  // It sings the written note, in its part's octave.
+  // It sings the written note, moved by just its part's octaves and semitones.
   claim if @line is some(line) and line.cue.notes(book)[line.note].pitch is some(written) {
-    octave = book.tracks[line.cue.track].song.parts[line.cue.part].octave
-    result is some(pitch) and pitch == written + 12 * octave
+    part = book.tracks[line.cue.track].song.parts[line.cue.part]
+    result is some(pitch) and pitch == written + 12 * part.octave + part.transpose
   } else {
     result is none
   }
 
   line = try @line
   written = try line.cue.notes(book)[line.note].pitch
-  u8(12 * book.tracks[line.cue.track].song.parts[line.cue.part].octave + written)
+  u8(book.tracks[line.cue.track].song.parts[line.cue.part].shift() + written)
 }
 
 // Returns how many phrases of the track's song have gone by, if one has only just begun.

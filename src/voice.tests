@@ -1,6 +1,6 @@
-import ./samples { any_note, book_of, round }
+import ./samples { Interval, any_note, book_of, canon, round }
 
-const book = book_of([round([0, -1])])
+const book = book_of([round([0, -1]), canon([Interval { octave: -1, transpose: 7 }])])
 
 // Plays a phrase to its end, and returns each note's pitch and the ticks that it took.
 fn Voice.play(edit self, beat_at: fn(Int) -> Int) -> List<(Pitch?, Int)> {
@@ -18,7 +18,7 @@ fn Voice.play(edit self, beat_at: fn(Int) -> Int) -> List<(Pitch?, Int)> {
 }
 
 test "a phrase begins only at a boundary where the part has one due" {
-  for position in 0..book.loop_ms {
+  for position in 0..book.tracks[0].end {
     var voice = Voice.new(any_note)
     expect voice.begin(book, 0, 1, u32(position)) == (position >= 3000 and position % 1000 < 30)
   }
@@ -28,6 +28,12 @@ test "a phrase is sung as written, in the part's octave" {
   var voice = Voice.new(any_note)
   expect voice.begin(book, 0, 1, 4000)
   expect voice.play(ticks => 4000 + ticks) == [(52, 250), (none, 250), (53, 500)]
+}
+
+test "a transposed phrase has its notes moved, and its rests and lengths as written" {
+  var voice = Voice.new(any_note)
+  expect voice.begin(book, 1, 0, 12_000)
+  expect voice.play(ticks => 12_000 + ticks) == [(59, 250), (none, 250), (60, 500)]
 }
 
 test "a voice that's a little out ends on the beat" {
