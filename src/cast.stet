@@ -143,7 +143,7 @@ pub fn Cast.settle(edit self, me: ToyId, voice: Range, song: Song) {
   if wanted is some(part) { @seats[part] = Seat.held_by(me) }
 }
 
-// While a part is vacant, each toy goes for the lowest octave that it can get, and may push out a
+// While a part is vacant, each toy goes for the lowest part that it can get, and may push out a
 // higher-numbered toy to get it. Toys are numbered by their top notes, so this hands each part,
 // from the bottom up, to the toy that's of least use higher up. That's Glover's rule for matching
 // intervals, and it covers as many parts as can be covered.
@@ -156,7 +156,7 @@ fn Cast.best_seat(self, me: ToyId, voice: Range, song: Song, is_seated: Bool) ->
     // A toy with no seat fills a gap if it can, before it pushes anyone out.
     is_intruding = not is_seated and not seat.is_vacant()
     upheaval = if seat.is_held_by(me) { 0 } else if seat.is_vacant() { 1 } else { 2 }
-    rank = (is_intruding, Int(song.parts[part].octave), upheaval, Size(part))
+    rank = (is_intruding, song.parts[part].shift(), upheaval, Size(part))
     if best is not some(other) or rank < other { best = rank }
   }
 

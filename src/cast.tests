@@ -1,5 +1,7 @@
 import random
-import ./samples { FewOctaves, Reach, any_note, most_parts, round, voice_for }
+import ./samples {
+  Compass, FewOctaves, Intervals, Reach, any_note, canon_at, most_parts, round, voice_for,
+}
 import ./song { Octave }
 
 fn cast_of(holders: [ToyId?]) -> Cast {
@@ -29,6 +31,19 @@ test "a toy with a wide range makes way for one with a narrow range" {
 
 test "a toy that moves down takes a vacant seat before a held one" {
   expect settled([5, none, 1], 1, any_note, [-1, -1, 0]) == cast_of([5, 1, none])
+}
+
+test "a toy moves down to the part that sounds lowest, however that's written" {
+  (high, low) = each(((0, 0), (0, -5)), ((-1, 12), (0, -5)), ((0, -5), (-1, 0)))
+  var cast = cast_of([1, none])
+  cast.settle(1, any_note, canon_at([high, low]))
+  expect cast == cast_of([none, 1])
+}
+
+test "a toy stays put if the vacant part is its own, written another way" {
+  var cast = cast_of([none, 1])
+  cast.settle(1, any_note, canon_at([(-1, 7), (0, -5)]))
+  expect cast == cast_of([none, 1])
 }
 
 test "a spare toy doubles a part that fits it" {
@@ -69,9 +84,22 @@ test "whatever order toys speak in, they cover as many parts as can be covered" 
   reaches: Reaches,
   seed: u8,
 ) {
-  octaves = few.map(octave => Octave(octave))
-  song = round(octaves)
-  voices = reaches.map(reach => reach.voice()).sorted_by(voice => voice.high)
+  song = round(few.map(octave => Octave(octave)))
+  expect_most_parts(song, reaches.map(reach => reach.voice()), seed)
+}
+
+type Compasses = List<Compass> where 1 <= it.size <= 16
+
+test "the same goes for parts at any intervals" (
+  intervals: Intervals,
+  compasses: Compasses,
+  seed: u8,
+) {
+  expect_most_parts(canon_at(intervals), compasses.map(compass => compass.voice()), seed)
+}
+
+fn expect_most_parts(song: Song, ranges: [Range], seed: u8) {
+  voices = ranges.sorted_by(voice => voice.high)
   var casts = List.filled(voices.size, Cast {}), rng = random.new(seed)
   var order = List.filled_by(voices.size, i => ToyId(i))
   for turn in 0..60 {
@@ -90,5 +118,5 @@ test "whatever order toys speak in, they cover as many parts as can be covered" 
   }
 
   parts = order.filter_map(me => casts[me].part_for(me, voices[me], song))
-  expect Set.of(parts).size == most_parts(octaves, voices)
+  expect Set.of(parts).size == most_parts(song, voices)
 }

@@ -3,7 +3,7 @@ import ./air { Sight, link }
 import ./pitch { Range }
 import ./plan { Creature, Move, Piece, Plan }
 import ./screen { Screen }
-import ./song { Note, Octave, Part, Phrase, Song, Songbook, Transpose }
+import ./song { Note, Octave, Part, Phrase, Song, Songbook, Transpose, max_parts }
 
 pub const any_note = Range { low: 12, high: 119 }
 
@@ -46,14 +46,32 @@ pub data Reach { from: FewOctaves, to: FewOctaves }
 
 pub fn Reach.voice(self) -> Range { voice_for(min(@from, @to), max(@from, @to)) }
 
-// The most parts that these voices could cover, found by trying every set of parts.
-pub fn most_parts(octaves: [Octave], voices: [Range]) -> Int {
+// The parts of a generated canon are within two octaves, and often share an `octave`.
+type NearOctave = Int where -1 <= it <= 0
+type Semitones = Int where -24 <= it <= 12
+
+pub type Intervals = List<(NearOctave, Transpose)> where 1 <= it.size <= max_parts
+
+pub fn canon_at(intervals: Intervals, times: Int = 2) -> Song {
+  canon(intervals.map(((octave, transpose)) => Interval { octave, transpose }), times)
+}
+
+// A voice that reaches the tune when it's moved by any number of semitones between these two.
+pub data Compass { from: Semitones, to: Semitones }
+
+pub fn Compass.voice(self) -> Range {
+  Range { low: u8(60 + min(@from, @to)), high: u8(67 + max(@from, @to)) }
+}
+
+// The most of a round's parts that these voices could cover, found by trying every set of parts.
+pub fn most_parts(song: Song, voices: [Range]) -> Int {
   var coverable = Set.of([u64(0)])
   for voice in voices {
     for parts in coverable.keys() {
-      for part, octave in octaves {
-        if voice.low <= 60 + 12 * octave and 67 + 12 * octave <= voice.high {
-          coverable.add(parts | (u64(1) << part))
+      for at, part in song.parts {
+        shift = 12 * part.octave + part.transpose
+        if voice.low <= 60 + shift and 67 + shift <= voice.high {
+          coverable.add(parts | (u64(1) << at))
         }
       }
     }

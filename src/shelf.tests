@@ -4,7 +4,8 @@ import ./groups
 import ./pitch { Range }
 import ./plan { Action, ClockError, Move, Piece }
 import ./samples {
-  FewOctaves, Reach, any_note, book_of, is_on_shelf, most_parts, round, screen_of, sees, voice_for,
+  Compass, FewOctaves, Intervals, Reach, any_note, book_of, canon_at, is_on_shelf, most_parts,
+  round, screen_of, sees, voice_for,
 }
 import ./song { Note, Octave, Part, Song }
 import ./voice { Cue, grace_ms }
@@ -199,8 +200,8 @@ const tune: List<List<Int>> = [[60, 62], [64, 65], [67]]
 fn expect_whole_phrases(diary: Diary, plan: Plan) {
   var notes = 0
   for phrase in diary.phrases {
-    song = plan.book.tracks[phrase.cue.track].song
-    shift = 12 * song.parts[phrase.cue.part].octave
+    part = plan.book.tracks[phrase.cue.track].song.parts[phrase.cue.part]
+    shift = 12 * part.octave + part.transpose
     expect diary.range.low <= 60 + shift and 67 + shift <= diary.range.high
 
     sung = diary.notes.filter(note => phrase.span.from <= note.span.from < phrase.span.to)
@@ -261,16 +262,44 @@ test "after any comings and goings, linked toys settle on one beat and the most 
   plan = party(guests, flips, octaves, 60_000)
   diaries = perform(plan, seed)
   for diary in diaries { expect_whole_phrases(diary, plan) }
-  expect_settled(diaries, octaves, 58_000)
+  expect_settled(diaries, round(octaves), 58_000)
+}
+
+test "the same goes for parts at any intervals, and each note is moved by just its part's" (
+  guests: Guests,
+  compasses: [Compass; 16],
+  intervals: Intervals,
+  flips: Flips,
+  seed: u8,
+) {
+  set_time_limit(120s)
+  song = canon_at(intervals, times: 100)
+  var plan = Plan { ..party(guests, flips, [0], 60_000), book: book_of([song]) }
+  for at, edit creature in plan.creatures { creature.range = compasses[at].voice() }
+  diaries = perform(plan, seed)
+  for diary in diaries { expect_whole_phrases(diary, plan) }
+  expect_settled(diaries, song, 58_000)
+}
+
+// Each toy reaches two neighboring parts, and the last just one, so only one cast covers them all.
+test "eight toys find the one way to cover eight parts that are a semitone apart" (
+  seed: u8,
+  layout: Layout,
+) {
+  song = canon_at(List.filled_by(8, i => (0, 7 - i)), times: 100)
+  voices = List.filled_by(8, i => Compass { from: i, to: min(i + 1, 7) }.voice())
+  plan = Plan { ..plan_for(voices, layout, [0], 30_000), book: book_of([song]) }
+  expect chord(perform(plan, seed), 28_000).map(phrase => phrase.cue.part)
+    == [7, 6, 5, 4, 3, 2, 1, 0]
 }
 
 // Checks that these toys have one leader, one beat and as many parts as they can cover.
-fn expect_settled(diaries: [Diary], octaves: [Octave], ms: Int) {
+fn expect_settled(diaries: [Diary], song: Song, ms: Int) {
   voices = diaries.map(diary => diary.range)
   sung = chord(diaries, ms)
   expect leaders(diaries, ms) == 1
-  expect parts_in(sung) == most_parts(octaves, voices)
-  expect sung.size == voices.count(voice => most_parts(octaves, [voice]) == 1)
+  expect parts_in(sung) == most_parts(song, voices)
+  expect sung.size == voices.count(voice => most_parts(song, [voice]) == 1)
   expect sung.is_empty() or is_in_step(sung, 15)
 }
 
@@ -295,8 +324,9 @@ test "a group follows its leader into songs with other parts, and covers the mos
   diaries = perform(plan, seed)
   for diary in diaries { expect_whole_phrases(diary, plan) }
   for track, parts in octaves {
+    song = round(parts)
     end = last_ending(diaries, plan, track) else {
-      expect most_parts(parts, voices) == 0
+      expect most_parts(song, voices) == 0
       continue
     }
 
@@ -304,8 +334,8 @@ test "a group follows its leader into songs with other parts, and covers the mos
     sung = chord(diaries, end - 8500)
     expect leaders(diaries, end) == 1 and is_in_step(sung, 15)
     expect sung.all(phrase => phrase.cue.track == track)
-    expect parts_in(sung) == most_parts(parts, voices)
-    expect sung.size == voices.count(voice => most_parts(parts, [voice]) == 1)
+    expect parts_in(sung) == most_parts(song, voices)
+    expect sung.size == voices.count(voice => most_parts(song, [voice]) == 1)
   }
 }
 
@@ -528,7 +558,7 @@ test "toys that are cut off finish their phrases, and every group that's left se
   for group in groups.find(plan) {
     if group.span.to < lifted { continue }
     members = List.filled_by(guests.size, at => at).filter(at => has(group.toys, u8(at)))
-    expect_settled(members.map(at => diaries[at]), octaves, group.span.to - 2000)
+    expect_settled(members.map(at => diaries[at]), round(octaves), group.span.to - 2000)
   }
 }
 
@@ -545,5 +575,5 @@ test "a row of sixteen that's cut anywhere, for any time, is soon together again
   plan.end = 40_000 + Int(cut_ms)
   diaries = perform(plan, seed)
   for diary in diaries { expect_whole_phrases(diary, plan) }
-  expect_settled(diaries, [0; 8], plan.end - 2000)
+  expect_settled(diaries, round([0; 8]), plan.end - 2000)
 }
