@@ -5,7 +5,7 @@ import ./notation { Tempo, WrittenNote }
 import ./pitch
 import ./plan { Action, Creature, Move, Ms, Piece, Plan }
 import ./screen { Screen, max_screens }
-import ./song { Delay, Octave, Part, Phrase, Phrases, Song, Songbook, Times, max_parts }
+import ./song { Delay, Octave, Part, Phrase, Phrases, Song, Songbook, Times, Transpose, max_parts }
 
 // A mistake with no line is in the file as a whole.
 pub data Mistake { line: Int?, message: Text }
@@ -149,7 +149,7 @@ fn SongDraft.read_phrase(edit self, line: Line) {
 }
 
 fn SongDraft.read_part(edit self, line: Line) {
-  usage = line.mistake("expected `part NAME [after PHRASES] [octave -8..+8]`")
+  usage = line.mistake("expected `part NAME [after PHRASES] [octave -8..+8] [transpose -12..+12]`")
   name = line.words.first() else fail usage
   if @parts.any(part => part.name == name) { fail line.mistake("there's already a part `{name}`") }
   if @parts.size == max_parts {
@@ -163,12 +163,13 @@ fn SongDraft.read_part(edit self, line: Line) {
     match key {
       "after" => part.delay = Delay.of(number) else fail usage
       "octave" => part.octave = Octave.of(number) else fail usage
+      "transpose" => part.transpose = Transpose.of(number) else fail usage
       else => fail usage
     }
   }
 
   // This comes last, so that a bad number anywhere in the line is reported first.
-  for key in ["after", "octave"] {
+  for key in ["after", "octave", "transpose"] {
     if line.words[1..].count(word => word == key) > 1 {
       fail line.mistake("this part gives `{key}` more than once")
     }

@@ -10,7 +10,7 @@ const sample = """
     phrase G4:2
     part high octave +1
     part middle
-    part low after 4 octave -1
+    part low after 4 transpose +7 octave -1
 
   toy Pip C5-C6 clock -0.25%
   toy Mo C4-C5
@@ -33,6 +33,7 @@ test "every kind of line" {
   expect song.phrases[0]
     == [Note { pitch: 60, ms: 1000 }, Note { pitch: 66, ms: 500 }, Note { pitch: none, ms: 500 }]
   expect song.parts.map(part => (part.delay, part.octave)) == [(0, 1), (1, 0), (4, -1)]
+  expect song.parts.map(part => part.transpose) == [0, 0, 7]
   expect plan.creatures[0]
     == Creature { name: "Pip", range: Range { low: 72, high: 84 }, clock: -2500 }
   expect plan.sight[..4] == [0b010, 0b101, 0b010, 0]
@@ -91,6 +92,8 @@ test "a mistake in a line is reported with its number" {
     ("part q octave 1 after 1 octave 1", "this part gives `octave` more than once"),
     ("part q after 1 after -1", "expected `part NAME"),
     ("part q after 1 after 1 octave 9", "expected `part NAME"),
+    ("part q transpose 7 after 0 transpose 7", "this part gives `transpose` more than once"),
+    ("part q transpose 0 transpose 0", "this part gives `transpose` more than once"),
     ("toy A C4-C5", "there's already a toy `A`"),
     ("toy C C5-C4", "expected a range"),
     ("toy C C4-C5 clock 2%", "expected a clock error"),
@@ -104,6 +107,33 @@ test "a mistake in a line is reported with its number" {
   )
 
   expect complaint(least + line).starts_with("7: {start}")
+}
+
+test "`transpose` takes a whole number from -12 to +12, with or without a plus sign" {
+  semitones = each(-12..=12)
+  sign = if semitones >= 0 { each("", "+") } else { "" }
+  parts = parse(least + "part q transpose {sign}{semitones}").book.tracks[0].song.parts
+  expect parts[1] == Part { name: "q", delay: 1, octave: 0, transpose: semitones }
+}
+
+test "any other `transpose` is refused, with the form of the line" {
+  rest =
+    each("", "after 1", "13", "-13", "3.5", "7.0", "+", "+-5", "fifth", "7 7", "7 transpose 13")
+  expect complaint(least + "part q transpose {rest}")
+    == "7: expected `part NAME [after PHRASES] [octave -8..+8] [transpose -12..+12]`"
+}
+
+// Every output is made from the plan alone.
+test "`transpose 0` changes nothing in the plan" (delay: u8, octave: Octave) {
+  (before, after) = each(
+    ("", ""),
+    ("", "after {delay} octave {octave}"),
+    ("after {delay}", "octave {octave}"),
+    ("octave {octave} after {delay}", ""),
+  )
+
+  expect parse(least + "part q {before} transpose {each("0", "+0", "-0")} {after}")
+    == parse(least + "part q {before} {after}")
 }
 
 test "a screen with no `from` hides its toys from all others, even those declared later" {
@@ -185,6 +215,7 @@ test "a second setting is refused, but a bad number is reported first" {
 
 test "a part can be named after one of its options" {
   expect complaint(least + "part after after 1\npart octave octave 1") == "none"
+  expect complaint(least + "part transpose transpose 1") == "none"
 }
 
 test "what's missing or too big is reported" {
@@ -203,7 +234,7 @@ test "what's missing or too big is reported" {
 }
 
 type Pace = Int where 1 <= it <= 3
-type PartOption = after(Pace) | octave(Pace)
+type PartOption = after(Pace) | octave(Pace) | transpose(Pace)
 type SongLine = tempo(Pace) | times(Pace) | phrase | part(List<PartOption>)
 
 fn SongLine.text(self, number: Int) -> Text {
@@ -216,6 +247,7 @@ fn SongLine.text(self, number: Int) -> Text {
         .map(option => match option {
           :after(delay) => " after {delay}"
           :octave(octave) => " octave {octave}"
+          :transpose(semitones) => " transpose {semitones}"
         })
         .join("")
   }
@@ -227,8 +259,9 @@ fn SongLine.can_follow(self, above: [SongLine]) -> Bool {
     :tempo(_) => not above.any(line => line is :tempo(_) | :phrase)
     :times(_) => not above.any(line => line is :times(_) | :phrase)
     :phrase => true
-    :part(options) =>
-      options.count(it => it is :after(_)) <= 1 and options.count(it => it is :octave(_)) <= 1
+    :part(options) => options.count(it => it is :after(_)) <= 1
+      and options.count(it => it is :octave(_)) <= 1
+      and options.count(it => it is :transpose(_)) <= 1
   }
 }
 
@@ -254,6 +287,7 @@ fn expect_as_written(song: Song, lines: [SongLine]) {
           match option {
             :after(delay) => expect song.parts[parts].delay == delay
             :octave(octave) => expect song.parts[parts].octave == octave
+            :transpose(semitones) => expect song.parts[parts].transpose == semitones
           }
         }
 
