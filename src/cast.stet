@@ -148,6 +148,13 @@ pub fn Cast.settle(edit self, me: ToyId, voice: Range, song: Song) {
 // from the bottom up, to the toy that's of least use higher up. That's Glover's rule for matching
 // intervals, and it covers as many parts as can be covered.
 fn Cast.best_seat(self, me: ToyId, voice: Range, song: Song, is_seated: Bool) -> Size? {
+  // It passes over no vacant part that fits it and sounds lower, however the two are written.
+  claim every at, part in song.parts {
+    if @seats[at].is_vacant() and song.fits(at, voice) {
+      result is some(chosen) and song.parts[chosen].shift() <= 12 * part.octave + part.transpose
+    }
+  }
+
   var best: (Bool, Int, Int, Size)? = none
   for part in 0..song.parts.size {
     seat = @seats[part]
