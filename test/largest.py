@@ -23,9 +23,11 @@ LAYOUTS = {
 
 OUTPUTS = {"open": ["--sound", "/dev/null"], "row": ["--chart", "/dev/null"], "star": []}
 
+ROUND = [f"part p{part} octave {part % 3 - 1}" for part in range(8)]
+CANON = [f"{line} transpose {2 * part - 7}" for part, line in enumerate(ROUND)]
 
-def run(name, lines, options):
-    parts = [f"part p{part} octave {part % 3 - 1}" for part in range(8)]
+
+def run(name, lines, options, parts=ROUND):
     toys = [f"toy T{toy} C2-C7 clock {'+-'[toy % 2]}1%" for toy in range(16)]
     with open(f"{name}.shelf", "w") as file:
         file.write("\n".join([SONG, *parts, *toys, *lines, "end 9:00:00"]))
@@ -35,15 +37,22 @@ def run(name, lines, options):
 
 
 def check(layout):
-    rows = run(layout, LAYOUTS[layout], OUTPUTS[layout])
+    check_singing(layout, run(layout, LAYOUTS[layout], OUTPUTS[layout]))
 
+
+# Each of the eight parts is at a different interval.
+def check_canon():
+    check_singing("canon", run("canon", LAYOUTS["row"], ["--chart", "/dev/null"], CANON))
+
+
+def check_singing(name, rows):
     late_leaders = [row for row in rows if row.endswith("leads") and not row.startswith("  0:0")]
-    assert late_leaders == [], (layout, late_leaders)
+    assert late_leaders == [], (name, late_leaders)
 
     # The song comes round eight whole times, and each toy sings its part without a break.
     whole_songs = [row for row in rows if row.endswith("1,960 phrases from no. 1")]
-    assert len(whole_songs) == 16 * 8, (layout, len(whole_songs))
-    assert all(any(f" p{part}:" in row for row in whole_songs) for part in range(8)), layout
+    assert len(whole_songs) == 16 * 8, (name, len(whole_songs))
+    assert all(any(f" p{part}:" in row for row in whole_songs) for part in range(8)), name
 
 
 # Each toy has a screen, and one of those moves every half second until the last minute.
@@ -70,5 +79,7 @@ def check_screens():
 
 with ThreadPoolExecutor() as pool:
     screens = pool.submit(check_screens)
+    canon = pool.submit(check_canon)
     list(pool.map(check, LAYOUTS))
     screens.result()
+    canon.result()
