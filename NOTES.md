@@ -24,7 +24,7 @@ None.
 - A toy that's removed is switched off and falls silent at once, even if it's the leader. It's the toys that stay who finish their phrases.
 - There can be up to 16 toys, since a message has four bits for a toy's number.
 - Toys are numbered in advance, by their top notes, as if at the factory, and the casting relies on it. So declaring another toy, even out of sight, can change when the others send and which parts they sing.
-- Each song is cast afresh, and the two-second pause isn't always enough. With eight toys and eight parts, a phrase is missed in 3% of songs in a row, or 30% if all the parts come in at once, and in far fewer on an open shelf. A very short song can end with a part unsung.
+- Each song is cast afresh, and the two-second pause isn't always enough. With eight toys and eight parts, a phrase is missed in 3% of songs in a row, or 30% if all the parts come in at once, and often in far fewer on an open shelf. If they come in at once at eight different intervals, and every toy can reach them all, it's about half of songs in either layout. A very short song can end with a part unsung.
 - Sight goes both ways, and only screens change it during a run.
 - `from` can be a screen's own name. A toy that's called `from` can't be named on a `screen` line, but it's among the others that a screen without `from` hides its toys from.
 - A screen that's added and removed in one millisecond hides nothing, but has its row in the report, as a toy would. A toy or a screen that's added at the very end has no row.

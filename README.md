@@ -38,14 +38,14 @@ The same file gives the same run, and `--seed N` gives another. `--groups` adds 
 | `tempo N` | Beats a minute, from 20 to 400. The default is 120. |
 | `times N` | How often each part sings the tune. The default is 2. |
 | `phrase NOTE...` | The tune's next phrase. All have the same number of beats, and last from 0.25 s to a minute. A note is C0 to B8 (`F#4`, `Bb3`) or `r` for a rest. It lasts a beat, unless it ends as in `:2` or `:3/2`, down to 48ths of a beat. Bar lines are ignored. |
-| `part NAME [after N] [octave N]` | A part, which comes in N phrases after the song starts. By default the first comes in at once, the second a phrase later, and so on. |
+| `part NAME [after N] [octave N] [transpose N]` | A part, which comes in N phrases after the song starts. By default the first comes in at once, the second a phrase later, and so on. Its notes are moved up by `octave` octaves (-8 to +8) plus `transpose` semitones (-12 to +12), so `transpose -5` sings a fourth below. Both are 0 by default, and the options can come in any order. A part that's out of every toy's reach isn't a mistake, but the report says so. |
 | `toy NAME LOW-HIGH [clock PERCENT]` | A toy, its range and its clock's error, from -1% to +1%. The default is a random error within 0.5%. |
 | `sight NAME...` | These toys all see one another. With no `sight` line at all, everyone sees everyone. |
 | `screen NAME TOY... [from TOY...]` | While it's on the shelf, this cuts sight both ways between each toy before `from` and each after it. Without `from`, it hides its toys from all others, even those declared later. Each side needs a toy, and no toy can be named twice. |
 | `at TIME add NAME...`, `at TIME remove NAME...` | A toy or a screen is there from the start, unless its first move is an `add`. A time is `12.5`, `1:30` or `1:02:03`. |
 | `end TIME` | When to stop. |
 
-A song has at most one `tempo` and one `times`, and they come before its first `phrase`. A part gives `after` and `octave` at most once each. Anything else is refused as a mistake.
+A song has at most one `tempo` and one `times`, and they come before its first `phrase`. A part gives `after`, `octave` and `transpose` at most once each. Anything else is refused as a mistake.
 
 A word that starts with `#` begins a comment. A toy or a screen has to be declared before it's named, and no two of them can share a name. There can be 16 screens.
 
@@ -74,14 +74,15 @@ A toy (src/toy.stet) has 60 bytes of state, the songs in ROM, and only integers.
 
 ## What's proved
 - **Range.** No note that's handed to the sound or the charts is outside its toy's range. A part counts as fitting a toy just when the toy can reach all of its notes, and a toy never holds or sings one that doesn't fit.
+- **Intervals.** The pitch that a toy's voice gives for a note is the written one, moved by just its part's octaves and semitones, and a rest stays silent. That those numbers are the file's, and that the diary and the sound then have that pitch, is only tested.
 - **Joining in.** A toy starts only the phrase that's due for its part, from its first note, and within 30 ms after the boundary by its own idea of the beat. So two toys that come in by beats less than 200 ms apart are in the same song, and as far apart in the tune as their parts' delays say. A toy isn't silent at a boundary where some part fits it, and all that do have a phrase due. That the toys' beats agree is only tested.
-- **Finishing.** A phrase only moves forward, with each note at its written pitch in the part's octave and none skipped or repeated, and pauses for at most one tick in sixteen. No message changes a toy's voice. So a toy that keeps ticking finishes its phrase, whatever the leader does. That the shelf keeps it ticking until it's removed is only tested.
+- **Finishing.** A phrase only moves forward, with no note skipped or repeated, and pauses for at most one tick in sixteen. No message changes a toy's voice. So a toy that keeps ticking finishes its phrase, whatever the leader does. That the shelf keeps it ticking until it's removed is only tested.
 - **Hearing.** A toy hears a frame only if, in every millisecond of it, the toy was on the shelf, in sight of the sender with no screen between them, not sending, and lit by no other frame. Nothing else in a run can make a toy hear. A frame says just what its sender believes, and decodes to what was encoded. That each frame goes into the air at the right time, under its sender's name, and comes out once, is only tested.
 - **Screens.** A frame that a screen hid from a toy, in any of its milliseconds, is counted there as neither received nor lost. Light only spoils a frame at a toy if it's the toy's own, or no screen hides it in that millisecond. That a screen hides nothing more than it should, and that screens come and go when the file says, is only tested.
 - **Groups.** In every millisecond, each toy that the plan's moves have left on the shelf is in exactly one of the groups that the rows are written from, and any other toy is in none. Which toys share a group, that a row goes on for as long as it can, the rows' order, their leaders and their text are only tested.
 - **Each step of the election.** A toy takes up the leader and the beat of any valid news, not yet stale, that names a lower-numbered leader than its own. No news replaces its leader with a higher-numbered one, and none gets fresher by being passed on. A follower takes over when its news goes stale, and no sooner. The toys' numbers are all different, and go up from the deepest voice, and a toy always has its own.
 - **Passing on the beat.** A toy that takes up another's news is within 3/4 ms of the sender's beat plus the time in the air. How far apart toys come in also depends on their clocks, and is only tested.
-- **Each step of the casting.** A toy forgets who sings what when it jumps to another beat, and carries no other toy's seat into another song. It takes in a frame's cast just when that's of the song and the epoch (about a second) that it's in. It then believes each other toy's seat, unless it has later word of that toy, or knows of a lower number in the seat. It never takes a seat from a lower number, and when it looks for one, it doesn't go without while one that fits is vacant.
+- **Each step of the casting.** A toy forgets who sings what when it jumps to another beat, and carries no other toy's seat into another song. It takes in a frame's cast just when that's of the song and the epoch (about a second) that it's in. It then believes each other toy's seat, unless it has later word of that toy, or knows of a lower number in the seat. It never takes a seat from a lower number, and when it looks for one, it doesn't go without while one that fits is vacant, or choose a part that sounds higher than that one.
 - **Runs of phrases.** Where the report and the chart group a toy's phrases, each is in exactly one group. A group has one song and one part, and only its last phrase can be cut off.
 - **Settings.** As the file is read, no line replaces a song's `tempo` or `times`, or gives it one once it has a phrase. That such a line is refused, that a part's options aren't repeated, and that the song is then built as written, is only tested.
 - **The firmware.** A toy's code allocates nothing, and can't reach a clock, a file or anything else outside.
@@ -89,9 +90,10 @@ A toy (src/toy.stet) has 60 bytes of state, the songs in ROM, and only integers.
 Apart from those settings, the proofs start from the plan that was read from the file, and apart from those runs of phrases and the groups, they stop at the diaries that the outputs are made from. They don't say that a run can't panic.
 
 ## What's only tested
-- That those steps get anywhere: linked toys do sing, and settle on one leader, on entries within 15 ms of each other and on as many parts as a full search can cover. This is tried on generated shelves where toys come and go, with one song, and with two that have different parts. Sixteen toys in a crowd, a row and a star also keep their leader and parts for nine hours. It rests on chance, since any message can collide.
+- That those steps get anywhere: linked toys do sing, and settle on one leader, on entries within 15 ms of each other and on as many parts as a full search can cover. This is tried on generated shelves where toys come and go, with one song whose parts are at any intervals, and with two that have parts in different octaves. Sixteen toys in a crowd, a row and a star also keep their leader and parts for nine hours. It rests on chance, since any message can collide.
 - That the same goes for each group that screens leave, and for the whole shelf once they've gone, and that a toy keeps ticking when it's cut off. This is tried on generated shelves, and on a row of sixteen that's cut anywhere for up to a minute.
 - That the sixteen in a crowd, a row and a star, with clocks of +1% and -1% by turns, come in within 15 ms at every entry from 0:40 to 4:40. The row is tried with seeds 1 to 100. And that 2 ms of jitter either way doesn't change a toy's rate.
+- That `transpose 0` changes nothing, and that a transposed solo has the same report, sound and chart as its notes written out.
 - That two toys don't keep colliding, however alike they are.
 - That a toy hears every frame that it could, and that toys and screens come and go when the file says. Whole runs are compared with a plain log of the frames. Also that it makes no difference whether the toys that are out of sight are on the shelf.
 - That a diary has every note and phrase that its toy sang, at the right time.
