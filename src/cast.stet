@@ -135,6 +135,16 @@ pub fn Cast.settle(edit self, me: ToyId, voice: Range, song: Song) {
     if @seats[part].is_vacant() and song.fits(part, voice) { @seat_of(me, song) is not none }
   }
 
+  // It passes over no vacant part that fits it and sounds lower, however the two are written.
+  claim every at, free in song.parts {
+    if (old @seats)[at].is_vacant() and song.fits(at, voice) {
+      any mine, part in song.parts {
+        @seats[mine].is_held_by(me)
+          and 12 * part.octave + part.transpose <= 12 * free.octave + free.transpose
+      }
+    }
+  }
+
   held = @seat_of(me, song)
   has_vacancy = @seats[..song.parts.size].any(seat => seat.is_vacant())
   wanted = if has_vacancy { @best_seat(me, voice, song, is_seated: held is not none) } else { held }
@@ -148,13 +158,6 @@ pub fn Cast.settle(edit self, me: ToyId, voice: Range, song: Song) {
 // from the bottom up, to the toy that's of least use higher up. That's Glover's rule for matching
 // intervals, and it covers as many parts as can be covered.
 fn Cast.best_seat(self, me: ToyId, voice: Range, song: Song, is_seated: Bool) -> Size? {
-  // It passes over no vacant part that fits it and sounds lower, however the two are written.
-  claim every at, part in song.parts {
-    if @seats[at].is_vacant() and song.fits(at, voice) {
-      result is some(chosen) and song.parts[chosen].shift() <= 12 * part.octave + part.transpose
-    }
-  }
-
   var best: (Bool, Int, Int, Size)? = none
   for part in 0..song.parts.size {
     seat = @seats[part]
