@@ -73,29 +73,40 @@ A toy (src/toy.stet) has 60 bytes of state, the songs in ROM, and only integers.
 - **The parts** (src/cast.stet). Each message says who holds each part. While one is vacant, toys shift about so as to cover as many as their ranges allow. Spare toys double a part.
 
 ## What's proved
-- **Range.** No note that's handed to the sound or the charts is outside its toy's range. A part counts as fitting a toy just when the toy can reach all of its notes, and a toy never holds or sings one that doesn't fit.
-- **Intervals.** The pitch that a toy's voice gives for a note is the written one, moved by just its part's octaves and semitones, and a rest stays silent. That those numbers are the file's, and that the diary and the sound then have that pitch, is only tested.
-- **Joining in.** A toy starts only the phrase that's due for its part, from its first note, and within 30 ms after the boundary by its own idea of the beat. So two toys that come in by beats less than 200 ms apart are in the same song, and as far apart in the tune as their parts' delays say. A toy isn't silent at a boundary where some part fits it, and all that do have a phrase due. That the toys' beats agree is only tested.
-- **Finishing.** A phrase only moves forward, with no note skipped or repeated, and pauses for at most one tick in sixteen. No message changes a toy's voice. So a toy that keeps ticking finishes its phrase, whatever the leader does. That the shelf keeps it ticking until it's removed is only tested.
-- **Hearing.** A toy hears a frame only if, in every millisecond of it, the toy was on the shelf, in sight of the sender with no screen between them, not sending, and lit by no other frame. Nothing else in a run can make a toy hear. A frame says just what its sender believes, and decodes to what was encoded. That each frame goes into the air at the right time, under its sender's name, and comes out once, is only tested.
-- **Screens.** A frame that a screen hid from a toy, in any of its milliseconds, is counted there as neither received nor lost. Light only spoils a frame at a toy if it's the toy's own, or no screen hides it in that millisecond. That a screen hides nothing more than it should, and that screens come and go when the file says, is only tested.
-- **Groups.** In every millisecond, each toy that the plan's moves have left on the shelf is in exactly one of the groups that the rows are written from, and any other toy is in none. Which toys share a group, that a row goes on for as long as it can, the rows' order, their leaders and their text are only tested.
-- **Each step of the election.** A toy takes up the leader and the beat of any valid news, not yet stale, that names a lower-numbered leader than its own. No news replaces its leader with a higher-numbered one, and none gets fresher by being passed on. A follower takes over when its news goes stale, and no sooner. The toys' numbers are all different, and go up from the deepest voice, and a toy always has its own.
-- **Passing on the beat.** A toy that takes up another's news is within 3/4 ms of the sender's beat plus the time in the air. How far apart toys come in also depends on their clocks, and is only tested.
-- **Each step of the casting.** A toy forgets who sings what when it jumps to another beat, and carries no other toy's seat into another song. It takes in a frame's cast just when that's of the song and the epoch (about a second) that it's in. It then believes each other toy's seat, unless it has later word of that toy, or knows of a lower number in the seat. It never takes a seat from a lower number, and when it looks for one, it doesn't go without while one that fits is vacant, or choose a part that sounds higher than that one.
-- **Runs of phrases.** Where the report and the chart group a toy's phrases, each is in exactly one group. A group has one song and one part, and only its last phrase can be cut off.
-- **Settings.** As the file is read, no line replaces a song's `tempo` or `times`, or gives it one once it has a phrase. That such a line is refused, that a part's options aren't repeated, and that the song is then built as written, is only tested.
+Here a *tick* is a millisecond by a toy's own clock, and a toy's *number* is its place in the order of top notes, from the lowest. A toy claims a part by taking that part's *seat*. Its *diary* is the record of what it did, from which the outputs are made.
+
+The proofs start once the file has been read, and stop at the diaries, except where a rule says otherwise. They don't say that a run can't panic.
+
+**Singing**
+- **Range.** No note in a toy's diary is outside its range. A part fits a toy just when the toy can reach all of its notes, and a toy never takes or sings one that doesn't fit.
+- **Intervals.** A toy's voice gives the written note, moved by just its part's octaves and semitones, and a rest stays silent. That those numbers are the file's, and that the diary and the sound then have that pitch, is only tested.
+- **Joining in.** A toy starts only the phrase that's due for its part, from the first note, and within 30 ms after the boundary by its own beat. Once it has a beat, it isn't silent at a boundary if some part fits it and every such part has a phrase due.
+- **The round.** If two toys start phrases while their beats are less than 200 ms apart, they're in the same song, and as far apart in the tune as their parts' `after` says.
+- **Finishing.** A phrase only moves forward, never stalls, and skips or repeats no note. No message can stop it. So a toy that keeps ticking finishes its phrase, whatever the leader does. That the shelf keeps it ticking until it's removed is only tested.
+
+**Messages**
+- **Hearing.** A toy hears a message only if, in every millisecond of it, the toy was on the shelf, in sight of the sender with no screen between them, not sending, and lit by no other message. A message says just what its sender believes, and is read as it was sent. That each goes into the air at the right time, under its sender's name, and comes out once, is only tested.
+- **Screens.** If a screen hid any of a message from a toy, it's counted there as neither received nor lost. Light that a screen hides from a toy spoils no message there. That a screen hides nothing more than it should, and comes and goes when the file says, is only tested.
 - **The firmware.** A toy's code allocates nothing, and can't reach a clock, a file or anything else outside.
 
-Apart from those settings, the proofs start from the plan that was read from the file, and apart from those runs of phrases and the groups, they stop at the diaries that the outputs are made from. They don't say that a run can't panic.
+**Agreeing.** These rules cover one step of one toy. That the steps lead to one leader, one beat and the most parts is only tested, and so is the tempo.
+- **The leader.** A toy takes up the leader and the beat of any valid news that isn't stale and names a lower-numbered leader than its own. No news gives it a higher-numbered one, and none gets fresher by being passed on. A follower takes over when its news goes stale, and no sooner. Each toy keeps its own number, which no other toy has.
+- **The beat.** At the moment when a toy takes up another's news, it's within 3/4 ms of the beat that the sender had, plus the time in the air.
+- **Learning who sings what.** A toy forgets the other toys' seats when it jumps to another beat or turns to another song. It heeds the seats in a message just when that was sent in the song and the *epoch* (a stretch of about a second) that the toy is now in. It then believes each, unless it has later word of the holder, or knows of a lower number in the seat.
+- **Taking a seat.** When a toy looks for a seat, it takes none from a lower number. If one that fits it is vacant, it ends up with that one, or with one whose part sounds no higher. That it looks at the right times, and gives up its old seat, is only tested.
+
+**The file and the report**
+- **Settings.** As the file is read, no line replaces a song's `tempo` or `times`, or gives it one once it has a phrase. That such a line is refused, that a part's options aren't repeated, and that the song is then built as written, is only tested.
+- **Runs of phrases.** The report and the chart gather a toy's phrases into runs. Each phrase is in exactly one run, a run has one song and one part, and only its last phrase can be cut off.
+- **Groups.** In every millisecond, each toy that's on the shelf by the file's moves is in exactly one group, and any other toy is in none. Which toys share a group, who leads it, and how the groups are written as rows, is only tested.
 
 ## What's only tested
-- That those steps get anywhere: linked toys do sing, and settle on one leader, on entries within 15 ms of each other and on as many parts as a full search can cover. This is tried on generated shelves where toys come and go, with one song whose parts are at any intervals, and with two that have parts in different octaves. Sixteen toys in a crowd, a row and a star also keep their leader and parts for nine hours. It rests on chance, since any message can collide.
+- That linked toys do sing, and settle on one leader, on entries within 15 ms of each other and on as many parts as a full search can cover. This is tried on generated shelves where toys come and go, with one song whose parts are at any intervals, and with two that have parts in different octaves. Sixteen toys in a crowd, a row and a star also keep their leader and parts for nine hours. It rests on chance, since any message can collide. It's also known to fail after some rare series of takeovers, which leave the tempo about 3% off and a long row over 15 ms apart for good (REVIEWS.md).
 - That the same goes for each group that screens leave, and for the whole shelf once they've gone, and that a toy keeps ticking when it's cut off. This is tried on generated shelves, and on a row of sixteen that's cut anywhere for up to a minute.
 - That the sixteen in a crowd, a row and a star, with clocks of +1% and -1% by turns, come in within 15 ms at every entry from 0:40 to 4:40. The row is tried with seeds 1 to 100. And that 2 ms of jitter either way doesn't change a toy's rate.
 - That `transpose 0` changes nothing, and that a transposed solo has the same report, sound and chart as its notes written out.
 - That two toys don't keep colliding, however alike they are.
-- That a toy hears every frame that it could, and that toys and screens come and go when the file says. Whole runs are compared with a plain log of the frames. Also that it makes no difference whether the toys that are out of sight are on the shelf.
+- That a toy hears every message that it could, and that toys and screens come and go when the file says. Whole runs are compared with a plain log of the messages. Also that it makes no difference whether the toys that are out of sight are on the shelf.
 - That a diary has every note and phrase that its toy sang, at the right time.
 - The groups, their leaders and the chart's marks for screens, which are compared with plain models that look at each millisecond.
 - The size of a toy's state, reading the file, the sound and charts themselves, and that no output replaces the shelf file or the other output.
