@@ -577,3 +577,50 @@ test "a row of sixteen that's cut anywhere, for any time, is soon together again
   for diary in diaries { expect_whole_phrases(diary, plan) }
   expect_settled(diaries, round([0; 8]), plan.end - 2000)
 }
+
+// A newcomer sees the leader for a moment, and is then hidden from it. Once it has seen the leader
+// again, the leader is removed.
+data Handover { seen_ms: GlimpseMs, hidden_ms: HiddenMs, seen_again_ms: GlimpseMs }
+
+type GlimpseMs = Int where 0 <= it <= 1000
+type HiddenMs = Int where 0 <= it <= 6500
+
+// The first two toys take turns as leader, 15 seconds apart. Then a row of fourteen joins the one
+// that's left, which is the first, since the turns come in pairs.
+fn after_handovers(clocks: [ClockError; 3], pairs: [[Handover; 2]], more_ms: Ms) -> Plan {
+  joined = 10_000 + 30_000 * pairs.size
+  var plan = plan_for([any_note; 16], :row, [0], joined + more_ms)
+  plan.book = book_of([round([0], times: 1000)])
+  for at, edit creature in plan.creatures { creature.clock = clocks[min(at, 2)] }
+  plan.sight = [0; 16]
+  for toy in 1..16 {
+    link(edit plan.sight, [u8(toy), u8(if toy == 2 { 0 } else { toy - 1 })])
+  }
+
+  plan.screens = [screen_of(0b01, 0b10)]
+  plan.moves.truncate(1)
+  for turn in 0..2 * pairs.size {
+    Handover { seen_ms, hidden_ms, seen_again_ms } = pairs[turn / 2][turn % 2]
+    added = 10_000 + 15_000 * turn
+    plan.move(added, :add, u8(1 - turn % 2))
+    plan.flip_screen(added + seen_ms, 0)
+    plan.flip_screen(added + seen_ms + hidden_ms, 0)
+    plan.move(added + seen_ms + hidden_ms + seen_again_ms, :remove, u8(turn % 2))
+  }
+
+  for toy in 2..16 { plan.move(joined, :add, u8(toy)) }
+  plan
+}
+
+// Returns how long a toy took over this many phrases, from the first that it began after this time.
+fn Diary.time_for(self, phrases: Int, from: Ms) -> Int {
+  first = @phrases.partition_point(phrase => phrase.span.from < from)
+  @phrases[first + phrases].span.from - @phrases[first].span.from
+}
+
+test "after six handovers behind a hand, the tempo is the leader's, and a row keeps together" {
+  handover = Handover { seen_ms: 500, hidden_ms: 6000, seen_again_ms: 500 }
+  diaries = perform(after_handovers([10_000, 5000, -10_000], [[handover; 2]; 3], 500_000), 1)
+  expect 98_900 <= diaries[0].time_for(100, from: 490_000) <= 99_100
+  expect entries(diaries, 140_000).all(entry => is_in_step(entry, 15))
+}
