@@ -97,6 +97,38 @@ spec fn Beat.is_close_to(self, sender: Beat, airtime: u8, loop_ms: LoopMs) -> Bo
     and 4 * (Int(sender.fraction) - @fraction).abs() <= 3 * one_ms
 }
 
+// However a toy came to lead, it's soon keeping the time of its own clock, and it gets there
+// gently.
+pub proof fn a_leader_eases_to_its_own_clock(beat: Beat, ticks: Size, loop_ms: LoopMs) {
+  spec me = beat.leader
+  spec after = beat.after_leading(ticks, loop_ms)
+  claim after.leader == me
+
+  // That's within three minutes, even by a clock that's 1% slow.
+  claim if ticks >= 178_200 {
+    after.after_tick(me, loop_ms).position == (after.position + 1) % loop_ms
+  }
+
+  // On the way, its rate changes by about 0.02% a second at most.
+  claim (after.trim - beat.trim).abs() <= 1 + ticks * one_ms * 2 / (10_000 * 1000)
+
+  // No news can hold it back, short of taking the lead from it.
+  claim every news: News {
+    every airtime: u8 {
+      heard = after.after_news(news, airtime, loop_ms)
+      if ticks > 0 and heard.leader == me { heard == after }
+    }
+  }
+}
+
+spec fn Beat.after_leading(self, ticks: Size, loop_ms: LoopMs) -> Beat {
+  if ticks == 0 {
+    self
+  } else {
+    @after_leading(ticks - 1, loop_ms).after_tick(@leader, loop_ms)
+  }
+}
+
 pub spec fn Beat.after_tick(self, me: ToyId, loop_ms: LoopMs) -> Beat {
   var beat = self
   beat.tick(me, loop_ms)

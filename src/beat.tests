@@ -82,3 +82,24 @@ test "jitter in the news doesn't change a follower's rate" (jitters: List<Jitter
     expect follower.trim == 0
   }
 }
+
+type Gap = Int where 125 <= it <= 6800
+type Drift = Int where -20_000 <= it <= 20_000  // how much faster the leader is, in a million
+
+// A toy that takes over passes on the rate that it has learned. If that could be beyond the
+// leader's, a series of takeovers would leave the tempo further off than any clock.
+test "whatever the gaps in the news, a follower learns no rate beyond the leader's" (
+  drift: Drift,
+  gaps: List<Gap>,
+) {
+  var follower = following(0, 0), ticks = 0
+  right = drift * one_ms / 1_000_000
+  margin = one_ms / 1000
+  for gap in gaps {
+    follower.run(1, gap)
+    ticks += gap
+    position = u32((ticks + ticks * drift / 1_000_000) % loop_ms)
+    _ = follower.hear(News { leader: 0, age: 0, position }, 0, loop_ms)
+    expect min(right, 0) - margin <= follower.trim <= max(right, 0) + margin
+  }
+}

@@ -624,3 +624,20 @@ test "after six handovers behind a hand, the tempo is the leader's, and a row ke
   expect 98_900 <= diaries[0].time_for(100, from: 490_000) <= 99_100
   expect entries(diaries, 140_000).all(entry => is_in_step(entry, 15))
 }
+
+type HandoverPairs = List<[Handover; 2]> where it.size <= 4
+
+test "after any handovers, a row keeps together, and in three minutes the tempo is a clock's" (
+  clocks: [ClockError; 3],
+  pairs: HandoverPairs,
+  seed: u8,
+) {
+  set_time_limit(120s)
+  plan = after_handovers(clocks, pairs, 205_000)
+  diaries = perform(plan, seed)
+  expect entries(diaries, plan.end - 165_000).all(entry => is_in_step(entry, 15))
+
+  worst_clock = clocks.map(clock => clock.abs()).max() else 0
+  parts_per_million = 20_000 * million / diaries[0].time_for(20, from: plan.end - 25_000)
+  expect (parts_per_million - million).abs() <= worst_clock + 1000
+}
