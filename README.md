@@ -69,7 +69,7 @@ A group is all the toys on the shelf that are linked by sight, directly or throu
 A toy (src/toy.stet) has 60 bytes of state, the songs in ROM, and only integers. About four times a second it flashes a message of 4 to 12 bytes (src/frame.stet), which is lost wherever it overlaps another (src/air.stet).
 
 - **The leader** (src/beat.stet). A new toy listens for two or three seconds, and leads if it hears nobody. Toys pass on their news of the leader, with its age, and take over when it's seven seconds old. If two leaders meet, the deeper voice wins.
-- **The beat.** Fresher news sets a toy's phase. It trims the rate only once its corrections add up to more than 4 ms, so that jitter doesn't grow along a row. A toy's voice (src/voice.stet) leans toward that beat by at most a millisecond in sixteen.
+- **The beat.** Fresher news sets a toy's phase. It trims the rate only once its corrections add up to more than 4 ms, so that jitter doesn't grow along a row. A new leader starts at the rate that it had learned, and eases back to its own clock's. A toy's voice (src/voice.stet) leans toward that beat by at most a millisecond in sixteen.
 - **The parts** (src/cast.stet). Each message says who holds each part. While one is vacant, toys shift about so as to cover as many as their ranges allow. Spare toys double a part.
 
 ## What's proved
@@ -89,9 +89,10 @@ The proofs start once the file has been read, and stop at the diaries, except wh
 - **Screens.** If a screen hid any of a message from a toy, it's counted there as neither received nor lost. Light that a screen hides from a toy spoils no message there. That a screen hides nothing more than it should, and comes and goes when the file says, is only tested.
 - **The firmware.** A toy's code allocates nothing, and can't reach a clock, a file or anything else outside.
 
-**Agreeing.** These rules cover one step of one toy. That the steps lead to one leader, one beat and the most parts is only tested, and so is the tempo.
+**Agreeing.** These rules cover one toy at a time. That they lead to one leader, one beat and the most parts is only tested, and so is the tempo that's sung.
 - **The leader.** A toy takes up the leader and the beat of any valid news that isn't stale and names a lower-numbered leader than its own. No news gives it a higher-numbered one, and none gets fresher by being passed on. A follower takes over when its news goes stale, and no sooner. Each toy keeps its own number, which no other toy has.
 - **The beat.** At the moment when a toy takes up another's news, it's within 3/4 ms of the beat that the sender had, plus the time in the air.
+- **The tempo.** Whatever rate a toy had when it took over, after three minutes of leading its beat moves just a millisecond on each tick. On the way, the rate changes by about 0.02% a second at most, and no news changes it without taking the lead away.
 - **Learning who sings what.** A toy forgets the other toys' seats when it jumps to another beat or turns to another song. It heeds the seats in a message just when that was sent in the song and the *epoch* (a stretch of about a second) that the toy is now in. It then believes each, unless it has later word of the holder, or knows of a lower number in the seat.
 - **Taking a seat.** When a toy looks for a seat, it takes none from a lower number. If one that fits it is vacant, it ends up with that one, or with one whose part sounds no higher. That it looks at the right times, and gives up its old seat, is only tested.
 
@@ -101,7 +102,8 @@ The proofs start once the file has been read, and stop at the diaries, except wh
 - **Groups.** In every millisecond, each toy that's on the shelf by the file's moves is in exactly one group, and any other toy is in none. Which toys share a group, who leads it, and how the groups are written as rows, is only tested.
 
 ## What's only tested
-- That linked toys do sing, and settle on one leader, on entries within 15 ms of each other and on as many parts as a full search can cover. This is tried on generated shelves where toys come and go, with one song whose parts are at any intervals, and with two that have parts in different octaves. Sixteen toys in a crowd, a row and a star also keep their leader and parts for nine hours. It rests on chance, since any message can collide. It's also known to fail after some rare series of takeovers, which leave the tempo about 3% off and a long row over 15 ms apart for good (REVIEWS.md).
+- That linked toys do sing, and settle on one leader, on entries within 15 ms of each other and on as many parts as a full search can cover. This is tried on generated shelves where toys come and go, with one song whose parts are at any intervals, and with two that have parts in different octaves. Sixteen toys in a crowd, a row and a star also keep their leader and parts for nine hours. It rests on chance, since any message can collide.
+- That a row of sixteen keeps within 15 ms after generated series of handovers, and that three minutes later the tempo is no further off than the worst clock, plus 0.1%. The same goes for each 67-minute song in nine hours of a ring whose lead changes each minute, with seeds 1 to 12. Also that the tempo doesn't lurch at a takeover, and that no gap in the news teaches a toy a rate beyond the leader's.
 - That the same goes for each group that screens leave, and for the whole shelf once they've gone, and that a toy keeps ticking when it's cut off. This is tried on generated shelves, and on a row of sixteen that's cut anywhere for up to a minute.
 - That the sixteen in a crowd, a row and a star, with clocks of +1% and -1% by turns, come in within 15 ms at every entry from 0:40 to 4:40. The row is tried with seeds 1 to 100. And that 2 ms of jitter either way doesn't change a toy's rate.
 - That `transpose 0` changes nothing, and that a transposed solo has the same report, sound and chart as its notes written out.

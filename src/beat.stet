@@ -28,6 +28,10 @@ claim (one_ms + max_trim) * 99 >= one_ms * 101
 // higher gain would amplify jitter along a row of toys.
 const trim_per_ms = 16
 
+// A new leader starts at the rate that it had learned, which is never quite right. So that those
+// errors can't pile up, a leader sheds a unit of its trim in this many ticks.
+const ticks_per_ease = 88
+
 // Toys send and hear only on their own ticks, so each hop puts news out by up to a millisecond.
 // That jitter cancels itself from one message to the next, while drift adds up. So the rate is
 // trimmed only once the corrections add up to more than this, which is about a whole row's jitter.
@@ -39,6 +43,7 @@ pub const max_drift_ms = 100
 type Trim = i16 where -max_trim <= it <= max_trim
 type Slack = i32 where -max_slack <= it <= max_slack
 type AgeMs = u16 where it < stale_ms
+type EaseTicks = u8 where it < ticks_per_ease
 
 pub type Beat {
   pub readonly position: Position,
@@ -46,6 +51,7 @@ pub type Beat {
   trim: Trim = 0,
   slack: Slack = 0,
   age: AgeMs = 0,
+  ticks_to_ease: EaseTicks = 0,
   pub readonly leader: ToyId,
 }
 
@@ -122,6 +128,11 @@ pub proof fn a_leader_eases_to_its_own_clock(beat: Beat, ticks: Size, loop_ms: L
 }
 
 spec fn Beat.after_leading(self, ticks: Size, loop_ms: LoopMs) -> Beat {
+  // The trim goes straight toward zero, by one for each time that the countdown has run out.
+  spec eases = (ticks + ticks_per_ease - 1 - @ticks_to_ease) / ticks_per_ease
+  claim result.ticks_to_ease == @ticks_to_ease + eases * ticks_per_ease - ticks
+  claim result.trim == if @trim > 0 { max(@trim - eases, 0) } else { min(@trim + eases, 0) }
+
   if ticks == 0 {
     self
   } else {
@@ -145,9 +156,9 @@ pub fn Beat.tick(edit self, me: ToyId, loop_ms: LoopMs) {
   // A follower's news gets older on each tick, until the follower takes over.
   claim @leader == me or (@leader == old @leader and @age == old @age + 1)
 
-  // It never takes over early, and taking over doesn't change the group's rate.
+  // It never takes over early, and taking over doesn't jolt the group's rate.
   claim if old @age + 1 < stale_ms { @leader == old @leader }
-  claim @trim == old @trim
+  claim (@trim - old @trim).abs() <= if @leader == me { 1 } else { 0 }
 
   sum = Int(@fraction) + one_ms + @trim
   @fraction = u16(sum % one_ms)
@@ -159,6 +170,16 @@ pub fn Beat.tick(edit self, me: ToyId, loop_ms: LoopMs) {
     // The new leader keeps its position and its trim, so that the song carries on.
     @leader = me
     @age = 0
+    @ease()
+  }
+}
+
+fn Beat.ease(edit self) {
+  if @ticks_to_ease > 0 {
+    @ticks_to_ease -= 1
+  } else {
+    @ticks_to_ease = ticks_per_ease - 1
+    @trim -= i16(Int(@trim).sign())
   }
 }
 
@@ -195,7 +216,7 @@ pub fn Beat.hear(edit self, news: News, airtime: u8, loop_ms: LoopMs) -> Correct
   // middle half of it, which smooths out the rounding.
   own = Int(@fraction) - error * one_ms
   fraction = own.clamp(one_ms / 4, one_ms * 3 / 4)
-  if is_drift and is_fresher { @learn_rate(i32(fraction - own)) }
+  if is_drift and is_fresher { @learn_rate(i32(fraction - own), gap_ms: @age - heard.age) }
 
   @position = heard.position
   @fraction = u16(fraction)
@@ -205,8 +226,11 @@ pub fn Beat.hear(edit self, news: News, airtime: u8, loop_ms: LoopMs) -> Correct
 }
 
 // Takes in that the beat had to be moved on by this much, in fixed point, since the last news.
-fn Beat.learn_rate(edit self, correction: i32) {
+fn Beat.learn_rate(edit self, correction: i32, gap_ms: AgeMs) {
   total = Int(correction) + @slack
   @slack = i32(total.clamp(-max_slack, max_slack))
-  @trim = i16(((total - @slack) * trim_per_ms / one_ms + @trim).clamp(-max_trim, max_trim))
+
+  // After a long gap, the usual gain would correct more than all of the rate's error.
+  change = (total - @slack) / max(one_ms / trim_per_ms, Int(gap_ms))
+  @trim = i16((change + @trim).clamp(-max_trim, max_trim))
 }

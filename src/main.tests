@@ -661,3 +661,62 @@ test "a transposed part gives the report, sound and chart of its notes written o
     expect outputs_of("C4 r:1/2 E4:1/2 B4:2", options) == outputs_of(written_out, "")
   })
 }
+
+test "a toy that leads from the start keeps the tempo of its own clock" with scenarios {
+  file = """
+    song Round
+      times 500
+      phrase C4 D4
+      part all
+    toy Moss C4-C5 clock +1%
+    end 8:21
+    """
+  expected = """
+    Moss (C4-C5, clock +1.00%)
+      0:00.0 to 8:21.0  on the shelf
+      0:02.3 to 8:21.0  leads
+      0:04.3 to 8:19.4  Round, all: 500 phrases from no. 1
+      messages: 2014 sent, 0 received, 0 lost to collisions
+    """
+  expect_output(file, "", expected)
+}
+
+test "toys with perfect clocks keep the written tempo through takeovers" with scenarios {
+  file = """
+    song Round
+      times 300
+      phrase C4 D4
+      part all
+    toy Moss C4-C5 clock 0%
+    toy Pip C4-C5 clock 0%
+    at 10 add Pip
+    at 20 remove Moss
+    at 35 add Moss
+    at 50 remove Pip
+    end 5:05
+    """
+  expected = """
+    Moss (C4-C5, clock +0.00%)
+      0:00.0 to 0:20.0  on the shelf
+      0:02.4 to 0:20.0  leads
+      0:04.4 to 0:20.0  Round, all: 16 phrases from no. 1, cut off
+      0:35.0 to 5:05.0  on the shelf
+      0:35.4 to 5:04.4  Round, all: 269 phrases from no. 1
+      0:56.8 to 5:05.0  leads
+      messages: 1146 sent, 96 received, 3 lost to collisions
+
+    Pip (C4-C5, clock +0.00%)
+      0:10.0 to 0:50.0  on the shelf
+      0:10.4 to 0:50.0  Round, all: 40 phrases from no. 1, cut off
+      0:26.7 to 0:50.0  leads
+      messages: 158 sent, 96 received, 3 lost to collisions
+
+    Groups
+      0:00.0 to 0:10.0  Moss: led by Moss from 0:02.4
+      0:10.0 to 0:20.0  Moss, Pip: led by Moss from 0:10.0
+      0:20.0 to 0:35.0  Pip: led by Pip from 0:26.7
+      0:35.0 to 0:50.0  Moss, Pip: led by Pip from 0:35.0
+      0:50.0 to 5:05.0  Moss: led by Moss from 0:56.8
+    """
+  expect_output(file, "--groups --chart /dev/null", expected)
+}

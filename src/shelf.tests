@@ -641,3 +641,21 @@ test "after any handovers, a row keeps together, and in three minutes the tempo 
   parts_per_million = 20_000 * million / diaries[0].time_for(20, from: plan.end - 25_000)
   expect (parts_per_million - million).abs() <= worst_clock + 1000
 }
+
+test "a new leader goes from the old one's tempo to its own without a lurch" (seed: u8) {
+  (old_clock, new_clock, old_ms, new_ms) =
+    each((10_000, -10_000, 990, 1010), (-10_000, 10_000, 1010, 990))
+  var plan = plan_for([any_note; 2], :open, [0], 240_000)
+  plan.creatures[0].clock = ClockError(old_clock)
+  plan.creatures[1].clock = ClockError(new_clock)
+  plan.moves[1].at = 3000
+  plan.move(40_000, :remove, 0)
+  heir = perform(plan, seed)[1]
+  expect (heir.time_for(5, from: 30_000) - 5 * old_ms).abs() <= 3
+  expect (heir.time_for(5, from: 230_000) - 5 * new_ms).abs() <= 3
+
+  // From one five seconds to the next, the tempo changes by at most 0.2%.
+  for ms in 30_000..225_000 by 1000 {
+    expect (heir.time_for(5, from: ms + 5000) - heir.time_for(5, from: ms)).abs() <= 10
+  }
+}
