@@ -7,6 +7,7 @@ import ./samples {
   Compass, FewOctaves, Intervals, Reach, any_note, book_of, canon_at, is_on_shelf, most_parts,
   round, screen_of, sees, voice_for,
 }
+import ./script
 import ./song { Note, Octave, Part, Song }
 import ./voice { Cue, grace_ms }
 
@@ -658,4 +659,29 @@ test "a new leader goes from the old one's tempo to its own without a lurch" (se
   for ms in 30_000..225_000 by 1000 {
     expect (heir.time_for(5, from: ms + 5000) - heir.time_for(5, from: ms)).abs() <= 10
   }
+}
+
+// With this seed, T7 hears of a change of seats 29 ms after a boundary, at 1:35.
+test "with two songs in eight parts, no settled toy comes in late" {
+  var file = ""
+  for title in ["A", "B"] {
+    file += "song {title}\nphrase C4 D4\nphrase E4 F4\n"
+    for part in 1..=8 { file += "part p{part} transpose {1 - part}\n" }
+  }
+
+  for toy in 1..=8 { file += "toy T{toy} C2-C7 clock 0%\n" }
+  diaries = perform(script.parse(file + "end 2:00"), 102)
+  expect worst_spread_ms(diaries, 40_000) <= 15
+}
+
+// Returns how far apart any toys came in at one boundary, from this time on.
+fn worst_spread_ms(diaries: [Diary], from: Ms) -> Int {
+  starts = diaries.flat_map(diary => diary.phrases.map(phrase => phrase.span.from)).sorted()
+  var worst = 0, first = 0
+  for start in starts {
+    if start - first > 125 { first = start }
+    if first >= from { worst = max(worst, start - first) }
+  }
+
+  worst
 }
