@@ -324,6 +324,7 @@ test "a group follows its leader into songs with other parts, and covers the mos
   plan.book = book_of(octaves.map(parts => round(parts, times: 8)))
   diaries = perform(plan, seed)
   for diary in diaries { expect_whole_phrases(diary, plan) }
+  expect worst_spread_ms(diaries, 60_000) <= 15
   for track, parts in octaves {
     song = round(parts)
     end = last_ending(diaries, plan, track) else {

@@ -1,4 +1,5 @@
 import bytes
+import random
 import ./beat { News }
 import ./cast { Seat, vacant }
 import ./samples { any_note, book_of, round, voice_for }
@@ -136,6 +137,32 @@ test "no frame makes a toy panic or leave its range" (frames: List<(Frame, u8, B
       expect toy.voice.pitch(book) is none | some(48..=55)
     }
   }
+}
+
+// The news is up to 2 ms out either way, as it is far down a row. So the toy's beat can go back
+// over a boundary, or over the end of its grace.
+test "on a steady beat, a toy comes in on time or not at all, whatever seats it hears of" (
+  id: ToyId,
+  seed: Seed,
+) {
+  songs = book_of([round([0, 0, -1, -1, 1, 1]), round([1, 0, -1])])
+  var toy = Toy.new(id, any_note, seed), rng = random.new(seed), entries = 0
+  for now in 990..5 * songs.loop_ms {
+    if toy.tick(songs).change == :new_phrase {
+      entries += 1
+      expect (now + 7) % 1000 <= 14
+    }
+
+    // The frames come near the boundaries, and each tells of a seat that will soon be vacant again.
+    if (now + 10) % 1000 > 50 or rng.below(5) > 0 { continue }
+    var cast = Cast {}
+    cast.seats[rng.below(6)] = Seat { bits: u8(rng.below(16) * 16 + 1) }
+    airtime = encode(Message { news: News { leader: 0, age: 0, position: 0 }, cast }).airtime_ms()
+    position = u32((now - airtime + rng.between(-2, 2)) % songs.loop_ms)
+    toy.hear(encode(Message { news: News { leader: 0, age: 0, position }, cast }), songs)
+  }
+
+  expect entries >= 10
 }
 
 // The allocator rounds a single value up, so this measures many.
