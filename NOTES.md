@@ -18,6 +18,7 @@ None.
 12. Every note that a toy sings is the written note, moved by just its part's octaves and semitones.
 13. `transpose 0` changes nothing.
 14. Changes of leader never carry the tempo away for good. Once one toy has led for three minutes, the tempo is no further off than the file's worst clock, plus 0.1%.
+15. Settled toys come in within 15 ms of each other, however many songs they have, and however the lead has changed.
 
 ## Other rules that a user would notice
 - Everyone in a round sings the same tune, so a part is that tune with a late entry and an interval, and the user gives both. A toy never changes the interval to suit itself.
@@ -42,7 +43,7 @@ None.
 - The others take about seven seconds to notice that a removed toy's part is free, and fill it at a boundary after that.
 - If the leader goes in a group's first few seconds, the others may drift far enough to sit out a phrase.
 - A shelf with only one song keeps its cast each time round.
-- A toy changes part only between phrases, and picks the new part up wherever that part has got to.
+- A toy changes part only between phrases, and picks the new part up wherever that part has got to. If it changes just after a boundary, it waits for the next one.
 - A clock's error affects a toy's timing, but not its tuning. A toy that takes over starts at the tempo that it had learned, and eases to its own clock's by about 0.02% a second.
 - Messages don't carry the tempo, and a newcomer takes some ten seconds to learn it. If the leader goes sooner and the newcomer takes over, the tempo steps toward the newcomer's clock.
 - A number that's out of range is reported as that, even in a setting that's also repeated or misplaced. A `tempo` or `times` that's both repeated and misplaced is reported as misplaced.

@@ -66,7 +66,7 @@ Each screen has a section in the report and a lane in the chart, which show its 
 A group is all the toys on the shelf that are linked by sight, directly or through others. It has a row for each unbroken stretch of a millisecond or more, in order of their starts and then of their first toys. If just one of its toys leads in the row's last millisecond, the row says since when, within the row, that toy alone has led. Otherwise it says `no leader`, or how many.
 
 ## How the toys do it
-A toy (src/toy.stet) has 60 bytes of state, the songs in ROM, and only integers. About four times a second it flashes a message of 4 to 12 bytes (src/frame.stet), which is lost wherever it overlaps another (src/air.stet).
+A toy (src/toy.stet) has 64 bytes of state, the songs in ROM, and only integers. About four times a second it flashes a message of 4 to 12 bytes (src/frame.stet), which is lost wherever it overlaps another (src/air.stet).
 
 - **The leader** (src/beat.stet). A new toy listens for two or three seconds, and leads if it hears nobody. Toys pass on their news of the leader, with its age, and take over when it's seven seconds old. If two leaders meet, the deeper voice wins.
 - **The beat.** Fresher news sets a toy's phase. It trims the rate only once its corrections add up to more than 4 ms, so that jitter doesn't grow along a row. A new leader starts at the rate that it had learned, and eases back to its own clock's. A toy's voice (src/voice.stet) leans toward that beat by at most a millisecond in sixteen.
@@ -103,8 +103,9 @@ The proofs start once the file has been read, and stop at the diaries, except wh
 
 ## What's only tested
 - That linked toys do sing, and settle on one leader, on entries within 15 ms of each other and on as many parts as a full search can cover. This is tried on generated shelves where toys come and go, with one song whose parts are at any intervals, and with two that have parts in different octaves. Sixteen toys in a crowd, a row and a star also keep their leader and parts for nine hours. It rests on chance, since any message can collide.
-- That a row of sixteen keeps within 15 ms after generated series of handovers, and that three minutes later the tempo is no further off than the worst clock, plus 0.1%. The same goes for each 67-minute song in nine hours of a ring whose lead changes each minute, with seeds 1 to 12. Also that the tempo doesn't lurch at a takeover, and that no gap in the news teaches a toy a rate beyond the leader's.
 - That the same goes for each group that screens leave, and for the whole shelf once they've gone, and that a toy keeps ticking when it's cut off. This is tried on generated shelves, and on a row of sixteen that's cut anywhere for up to a minute.
+- That a row of sixteen keeps within 15 ms after generated series of handovers, and that three minutes later the tempo is no further off than the worst clock, plus 0.1%. The same goes for each 67-minute song in nine hours of a ring whose lead changes each minute, with seeds 1 to 12. Also that the tempo doesn't lurch at a takeover, and that no gap in the news teaches a toy a rate beyond the leader's.
+- That a toy on a steady beat comes in within 7 ms of it or waits for the next phrase, whenever it changes seats.
 - That the sixteen in a crowd, a row and a star, with clocks of +1% and -1% by turns, come in within 15 ms at every entry from 0:40 to 4:40. The row is tried with seeds 1 to 100. And that 2 ms of jitter either way doesn't change a toy's rate.
 - That `transpose 0` changes nothing, and that a transposed solo has the same report, sound and chart as its notes written out.
 - That two toys don't keep colliding, however alike they are.

@@ -4,7 +4,7 @@ import ./beat { Beat, ToyId, max_drift_ms }
 import ./cast { Cast, epoch_ms }
 import ./frame { Frame, Message, decode, encode }
 import ./pitch { Range }
-import ./song { Position, Songbook, distance }
+import ./song { Position, Song, Songbook, distance }
 import ./voice { Cue, Voice, boundary_at, carries_on, is_entry }
 
 // A toy that's switched on listens for this long, and up to a second more, before it leads.
@@ -24,7 +24,8 @@ pub type Toy {
   pub readonly beat: Beat? = none,  // none while it's listening for a group
   cast: Cast = Cast {},
   track: u16 = 0,
-  wait_ms: u16 = 0,  // until its next message
+  sat_out: u16? = none,  // the last boundary of this song, if it didn't come in there
+  wait_ms: u16 = 0,      // until its next message
   noise: u16,
   pub readonly id: ToyId,
 }
@@ -35,12 +36,25 @@ pub data Output { change: Change, frame: Frame? }
 pub type Change = same | new_phrase | new_note | silence
 
 // Whether the toy is still listening, or is turned to the song that its beat is in, and holds no
-// seat there that doesn't fit it.
+// seat there that doesn't fit it. It hasn't sat out a boundary where it was wanted.
 pub spec fn Toy.is_sound(self, book: Songbook) -> Bool {
   if @track >= book.tracks.size or not @voice.is_sound(book) { return false }
-  if @beat is not some(beat) { return @voice.line is none and @cast == Cast {} }
+  if @beat is not some(beat) {
+    return @voice.line is none and @cast == Cast {} and @sat_out is none
+  }
+
   track = book.tracks[@track]
-  track.has(beat.position) and @cast.suits(@id, @voice.range, track.song)
+  track.has(beat.position)
+    and @cast.suits(@id, @voice.range, track.song)
+    and (@sat_out is not some(turn) or may_sit_out(@voice.range, track.song, turn))
+}
+
+// Whether no part fits a voice, or one that does has no phrase due after this many.
+spec fn may_sit_out(voice: Range, song: Song, turn: Size) -> Bool {
+  (every part in 0..song.parts.size { not song.fits(part, voice) })
+    or any part in 0..song.parts.size {
+      song.fits(part, voice) and song.phrase_due(part, turn) is none
+    }
 }
 
 // Whether some part fits the toy, and every one that does has a phrase due.
@@ -59,7 +73,10 @@ spec fn Toy.is_wanted(self, book: Songbook, beat: Position) -> Bool {
 // Toys must be numbered in order of their top notes, for the parts to be shared out well.
 pub fn Toy.new(id: ToyId, range: Range, seed: Seed) -> Toy {
   claim result.id == id and result.voice.range == range and result.voice.line is none
-  claim result.beat is none and result.track == 0 and result.cast == Cast {}
+  claim result.beat is none
+    and result.track == 0
+    and result.cast == Cast {}
+    and result.sat_out is none
   claim never allocates
 
   var toy = Toy { voice: Voice.new(range), noise: seed, id }
@@ -170,7 +187,7 @@ pub fn Toy.hear(edit self, frame: Frame, book: Songbook) uses nothing {
 
   Message { news, cast } = decode(frame)
   if edit @beat is some(beat) {
-    if beat.hear(news, frame.airtime_ms(), book.loop_ms) == :jumped { @cast = Cast {} }
+    if beat.hear(news, frame.airtime_ms(), book.loop_ms) == :jumped { @start_afresh() }
   } else {
     @beat = Beat.follow(news, frame.airtime_ms(), book.loop_ms) else return
     @wait_ms = @next_gap()
@@ -201,7 +218,13 @@ spec fn Toy.carries_on_from(self, before: Toy, book: Songbook) -> Bool {
 fn Toy.turn_to(edit self, position: Position, book: Songbook) {
   if book.tracks[@track].has(position) { return }
   @track = book.track_at(position)
+  @start_afresh()
+}
+
+// Forgets what only made sense at its old place in the songs.
+fn Toy.start_afresh(edit self) {
   @cast = Cast {}
+  @sat_out = none
 }
 
 fn Toy.sing(edit self, position: Position, book: Songbook) -> Change {
@@ -215,18 +238,27 @@ fn Toy.sing(edit self, position: Position, book: Songbook) -> Change {
   }
 
   claim @is_sound(book) and @cast.adds_only(@id, old @cast)
+  claim if @is_wanted(book, position) { @voice.line is not none }
 
   note_ended = @voice.tick(book, position)
   if @voice.line is not none {
     return if note_ended { :new_note } else { :same }
   }
 
-  if boundary_at(book, @track, position) is not none {
+  if boundary_at(book, @track, position) is some(turn) {
     song = book.tracks[@track].song
     @cast.settle(@id, @voice.range, song)
-    if @cast.part_for(@id, @voice.range, song) is some(part) {
-      if @voice.begin(book, @track, part, position) { return :new_phrase }
+    prove if @is_wanted(book, position) { not may_sit_out(@voice.range, song, turn) }
+
+    // A toy has one chance at each boundary. If it changes seats just after, it waits for the next.
+    if @sat_out != u16(turn) and @cast.part_for(@id, @voice.range, song) is some(part) {
+      if @voice.begin(book, @track, part, position) {
+        @sat_out = none
+        return :new_phrase
+      }
     }
+
+    @sat_out = u16(turn)
   }
 
   if note_ended { :silence } else { :same }

@@ -166,7 +166,7 @@ test "on a steady beat, a toy comes in on time or not at all, whatever seats it 
 }
 
 // The allocator rounds a single value up, so this measures many.
-test "a toy's state fits in 60 bytes" {
+test "a toy's state fits in 64 bytes" {
   size = bytes.memory_size(List.filled(4096, Toy.new(0, any_note, 1))) else panic("it's plain")
-  expect size / 4096 <= 60
+  expect size / 4096 <= 64
 }
