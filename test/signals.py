@@ -5,41 +5,72 @@ import signal
 import subprocess
 import time
 
-SOLO = "song Round\ntimes 1000\nphrase C4 D4\npart all\ntoy Moss C4-C5\nend 9:00:00\n"
+# Its notes are at every pitch, and as short as can be, so that each stage takes a while.
+NAMES = "C C# D D# E F F# G G# A A# B".split()
+NOTES = " ".join(f"{name}{octave}:1/48" for octave in range(9) for name in NAMES)
+SONG = f"song Scales\ntempo 400\ntimes 10000\nphrase {NOTES}\npart all\n"
 
 
-def hidden_bytes():
-    try:
-        return sum(os.path.getsize(name) for name in os.listdir() if name.startswith("."))
-    except FileNotFoundError:
-        return 0
+def shelf(toys, end):
+    return SONG + "".join(f"toy T{toy} C0-B8\n" for toy in range(toys)) + f"end {end}\n"
 
 
-def check(shelf, options, is_time, sign):
-    for name, text in [("a.shelf", shelf), ("out", "old")]:
+def has_written(size):
+    def is_time(_):
+        try:
+            return any(name[0] == "." and os.path.getsize(name) >= size for name in os.listdir())
+        except FileNotFoundError:
+            return False
+
+    return is_time
+
+
+# Returns the run, once it has been sent the signal.
+def interrupt(text, option, is_time, sign, handler=signal.SIG_DFL):
+    for name, contents in [("a.shelf", text), ("out", "old")]:
         with open(name, "w") as file:
-            file.write(text)
+            file.write(contents)
 
-    before = sorted(os.listdir())
+    started = time.monotonic()
     run = subprocess.Popen(
-        [os.environ["PROGRAM"], "a.shelf", *options],
+        [os.environ["PROGRAM"], "a.shelf", option, "out"],
         stdout=subprocess.PIPE,
         stderr=subprocess.STDOUT,
-        preexec_fn=lambda: signal.signal(sign, signal.SIG_DFL),
+        preexec_fn=lambda: signal.signal(sign, handler),
     )
-    while not is_time():
-        assert run.poll() is None, (options, "it ended too soon")
+    while not is_time(time.monotonic() - started):
+        assert run.poll() is None, (option, "it ended too soon")
         time.sleep(0.002)
 
-    sent = time.monotonic()
     run.send_signal(sign)
+    return run
+
+
+def check_stops(stage, text, option, is_time, sign):
+    run = interrupt(text, option, is_time, sign)
+    sent = time.monotonic()
     printed, _ = run.communicate()
     seconds = time.monotonic() - sent
-    assert (run.returncode, printed) == (-sign, b""), (options, sign, run.returncode, printed)
-    assert sorted(os.listdir()) == before, (options, sign, os.listdir())
-    assert seconds < 1.5, (options, sign, seconds)
-    with open("out") as file:
-        assert file.read() == "old", (options, sign)
+    assert (run.returncode, printed) == (-sign, b""), (stage, sign, run.returncode, printed)
+    assert sorted(os.listdir()) == ["a.shelf", "out"], (stage, sign, os.listdir())
+    assert seconds < 1.5, (stage, sign, seconds)
+    with open("out", "rb") as file:
+        assert file.read(4) == b"old", (stage, sign)
 
 
-check(SOLO, ["--sound", "out"], lambda: hidden_bytes() > 10_000_000, signal.SIGINT)
+STAGES = [
+    ("singing", shelf(16, "9:00:00"), "--sound", lambda seconds: seconds > 0.3),
+    ("the sound's start", shelf(16, "10:00"), "--sound", has_written(0)),
+    ("the sound's middle", shelf(1, "2:00:00"), "--sound", has_written(10_000_000)),
+    ("the chart's start", shelf(1, "2:00:00"), "--chart", has_written(0)),
+    ("the chart's middle", shelf(1, "2:00:00"), "--chart", has_written(10_000_000)),
+]
+
+for sign in [signal.SIGINT, signal.SIGTERM, signal.SIGHUP]:
+    for stage in STAGES:
+        check_stops(*stage, sign)
+
+    # A signal that the run was told to ignore, as by nohup, doesn't stop it.
+    run = interrupt(shelf(1, "20:00"), "--sound", has_written(0), sign, signal.SIG_IGN)
+    run.communicate()
+    assert run.returncode == 0 and os.path.getsize("out") == 44 + 1200 * 128_000, sign
