@@ -50,4 +50,5 @@ None.
 - Moves at the same time happen in the file's order. Adding a toy that's there, removing one that isn't, or a move after the end is a mistake.
 - The messages for an unknown keyword, and for an unknown name in an `at` line, mention screens even in a file that has none.
 - An output replaces a file of that name, unless it's the shelf file or the other output. If the two only turn out to be one file once the chart is written, the chart stays and the run is refused.
+- The chart is written before the sound, so a run that's stopped during the sound keeps its new chart. A signal that the run was started to ignore, as by `nohup`, doesn't stop it.
 - An output can't be a pipe, or any device but /dev/null.

@@ -7,6 +7,8 @@ Simulates toys that find one another by infrared, elect a leader, agree on a bea
 
 The same file gives the same run, and `--seed N` gives another. `--groups` adds who was linked to whom. The exit code is 1 for a mistake in the file, 2 for a bad command line or a file that can't be read, and 3 if output can't be written.
 
+Ctrl-C, a request to terminate or a hangup stops the run within about a second, and it ends by that signal. No unfinished sound or chart is left, and an older file of that name stays whole.
+
 ## A shelf file
 
     song Frère Jacques
@@ -112,6 +114,7 @@ The proofs start once the file has been read, and stop at the diaries, except wh
 - That a toy hears every message that it could, and that toys and screens come and go when the file says. Whole runs are compared with a plain log of the messages. Also that it makes no difference whether the toys that are out of sight are on the shelf.
 - That a diary has every note and phrase that its toy sang, at the right time.
 - The groups, their leaders and the chart's marks for screens, which are compared with plain models that look at each millisecond.
+- That each of the three signals stops a run, while the toys sing or either file is written, and leaves the folder as it was.
 - The size of a toy's state, reading the file, the sound and charts themselves, and that no output replaces the shelf file or the other output.
 
 ## How close they keep

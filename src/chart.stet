@@ -45,7 +45,27 @@ const part_colors: [(Str, Str); max_parts] = [
 // A stretch of time that's drawn across the page, with its top at `y`.
 type Strip { from: Int, ms: Int, y: Int }
 
-pub fn write<E>(plan: Plan, diaries: [Diary], add: fn([u8]) fails E) {
+pub type Chart {
+  plan: read Plan,
+  diaries: [Diary],
+  run_lists: List<List<(Int, Int)>>,
+  screened_times: List<List<Span>>,
+  screen_stays: List<List<Span>>,
+}
+
+// This can take seconds, whereas `write` is never long between one piece and the next.
+pub fn Chart.new(plan: Plan, diaries: [Diary]) -> Chart {
+  Chart {
+    plan,
+    diaries,
+    run_lists: diaries.map(diary => runs(diary.phrases, plan.book)),
+    screened_times: timeline.screened_times(plan),
+    screen_stays: List.filled_by(plan.screens.size, at => timeline.stays(plan, :screen(u8(at)))),
+  }
+}
+
+pub fn Chart.write<E>(self, add: fn([u8]) fails E) {
+  Chart { plan, diaries, run_lists, screened_times, screen_stays } = self
   row_ms = plan.end.round_up(10_000).clamp(10_000, 60_000)
   rows = max(plan.end.ceil_div(row_ms), 1)
   row_height = axis_height + (diaries.size + plan.screens.size) * lane_height + margin
@@ -55,9 +75,6 @@ pub fn write<E>(plan: Plan, diaries: [Diary], add: fn([u8]) fails E) {
   add(rectangle(0, 0, width, height, "#fffdf8").xml())
   add(legend(has_screens: not plan.screens.is_empty()).xml())
 
-  run_lists = diaries.map(diary => runs(diary.phrases, plan.book))
-  screened_times = timeline.screened_times(plan)
-  screen_stays = List.filled_by(plan.screens.size, at => timeline.stays(plan, :screen(u8(at))))
   for index in 0..rows {
     row = Strip { from: index * row_ms, ms: row_ms, y: legend_height + index * row_height }
     add(row.axis(plan.end).xml())

@@ -20,7 +20,7 @@ fn draw(text: Str) -> (Text, List<Diary>) {
   plan = script.parse(text) catch e { panic("{e.message}") }
   diaries = shelf.perform(plan, 1)
   var svg = List<u8>()
-  write(plan, diaries, bytes => svg.extend(bytes))
+  Chart.new(plan, diaries).write(bytes => svg.extend(bytes))
   (svg.utf8_lossy(), diaries)
 }
 
@@ -83,7 +83,7 @@ test "a transposed part's notes are drawn just where the written ones would be" 
 
 fn svg_of(plan: Plan) -> Text {
   var svg = List<u8>()
-  write(plan, shelf.perform(plan, 1), bytes => svg.extend(bytes))
+  Chart.new(plan, shelf.perform(plan, 1)).write(bytes => svg.extend(bytes))
   svg.utf8_lossy()
 }
 

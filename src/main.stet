@@ -3,11 +3,15 @@ import cli
 import io
 import printf
 import system
-import ./chart
+import ./chart { Chart }
+import ./output
 import ./report
 import ./script
 import ./shelf
-import ./sound
+import ./sound { Sound }
+
+// Every file is written by the one function that cleans up after a signal.
+claim never uses files except [files.read, output.save]
 
 // Simulates a shelf of toys that find one another by infrared and sing a round, and prints who
 // sang what.
@@ -39,17 +43,15 @@ fn run(options: Options) {
 
   diaries = shelf.perform(plan, options.seed)
   if chart_path is some(path) {
-    io.save_with(path, add => chart.write(plan, diaries, add)) catch e {
-      fail Failure.write_failed("{e}")
-    }
+    chart = Chart.new(plan, diaries)
+    output.save(path, add => chart.write(add)) catch e { fail Failure.write_failed("{e}") }
   }
 
   if sound_path is some(path) {
     // A link, or a disk that ignores case, can hide a clash until the chart exists.
     keep_apart(chart_path, sound_path)
-    io.save_with(path, add => sound.write(diaries, plan.end, add)) catch e {
-      fail Failure.write_failed("{e}")
-    }
+    sound = Sound.new(diaries, plan.end)
+    output.save(path, add => sound.write(add)) catch e { fail Failure.write_failed("{e}") }
   }
 
   io.with_stdout(add => {

@@ -34,14 +34,18 @@ table Vowel | first_formant: F64 | second_formant: F64 {
 
 type Singer { notes: [SungNote], waves: Map<Pitch, Wave>, vibrato_hz: F64, left: F32, right: F32 }
 
-pub fn write<E>(diaries: [Diary], end: Ms, add: fn([u8]) fails E) {
-  add(header(end))
-  singers = seat(diaries)
-  var batch = List.filled(min(end, batch_ms) * bytes_per_ms, u8(0))
-  for start in 0..end by batch_ms {
-    batch.truncate((end - start) * bytes_per_ms)
+pub type Sound { singers: List<Singer>, end: Ms }
+
+// This can take seconds, whereas `write` is never long between one piece and the next.
+pub fn Sound.new(diaries: [Diary], end: Ms) -> Sound { Sound { singers: seat(diaries), end } }
+
+pub fn Sound.write<E>(self, add: fn([u8]) fails E) {
+  add(header(@end))
+  var batch = List.filled(min(@end, batch_ms) * bytes_per_ms, u8(0))
+  for start in 0..@end by batch_ms {
+    batch.truncate((@end - start) * bytes_per_ms)
     batch.parallel_chunks(block_ms * bytes_per_ms, (offset, edit block) => {
-      mix(singers, start + offset / bytes_per_ms, edit block)
+      mix(@singers, start + offset / bytes_per_ms, edit block)
     })
 
     add(batch)

@@ -10,7 +10,7 @@ fn sings(pitch: Pitch, from: Ms, to: Ms) -> Diary {
 
 fn file_of(diaries: [Diary], end: Ms) -> List<u8> {
   var file = List<u8>()
-  write(diaries, end, bytes => file.extend(bytes))
+  Sound.new(diaries, end).write(bytes => file.extend(bytes))
   file
 }
 
