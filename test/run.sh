@@ -38,6 +38,10 @@ cat "$examples/nursery.shelf" |
 cmp piped.wav nursery.wav
 cmp piped.svg nursery.svg
 
+# The report goes to the file `out`, so a chart can't.
+expect_exit 2 "$PROGRAM" "$examples/nursery.shelf" --chart out
+expect_text err '--chart is the standard output'
+
 expect_exit 2 "$PROGRAM" missing
 expect_text err 'no such file or folder'
 
