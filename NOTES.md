@@ -19,6 +19,7 @@ None.
 13. `transpose 0` changes nothing.
 14. Changes of leader never carry the tempo away for good. Once one toy has led for three minutes, the tempo is no further off than the file's worst clock, plus 0.1%.
 15. Settled toys come in within 15 ms of each other, however many songs they have, and however the lead has changed.
+16. A run that exits with 0 has kept its report and every output.
 
 ## Other rules that a user would notice
 - Everyone in a round sings the same tune, so a part is that tune with a late entry and an interval, and the user gives both. A toy never changes the interval to suit itself.
@@ -49,6 +50,6 @@ None.
 - A number that's out of range is reported as that, even in a setting that's also repeated or misplaced. A `tempo` or `times` that's both repeated and misplaced is reported as misplaced.
 - Moves at the same time happen in the file's order. Adding a toy that's there, removing one that isn't, or a move after the end is a mistake.
 - The messages for an unknown keyword, and for an unknown name in an `at` line, mention screens even in a file that has none.
-- An output replaces a file of that name, unless it's the shelf file or the other output. If the two only turn out to be one file once the chart is written, the chart stays and the run is refused.
+- An output replaces a file of that name, unless it's the shelf file, the standard output or the other output. If the chart and the sound only turn out to be one file once the chart is written, the chart stays and the run is refused.
 - The chart is written before the sound, so a run that's stopped during the sound keeps its new chart. A signal that the run was started to ignore, as by `nohup`, doesn't stop it.
 - An output can't be a pipe, or any device but /dev/null.

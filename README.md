@@ -5,7 +5,7 @@ Simulates toys that find one another by infrared, elect a leader, agree on a bea
     stet build -o tmp/shelf
     tmp/shelf examples/nursery.shelf --sound tmp/nursery.wav --chart tmp/nursery.svg
 
-The same file gives the same run, and `--seed N` gives another. `--groups` adds who was linked to whom. The exit code is 1 for a mistake in the file, 2 for a bad command line or a file that can't be read, and 3 if output can't be written.
+The same file gives the same run, and `--seed N` gives another. `--groups` adds who was linked to whom. The exit code is 1 for a mistake in the file, 2 for a bad command line or a file that can't be read, and 3 if output can't be written. It's a bad command line if `--chart` or `--sound` is the same file as the standard output, unless that's /dev/null.
 
 Ctrl-C, a request to terminate or a hangup stops the run within about a second, and it ends by that signal. No unfinished sound or chart is left, and an older file of that name stays whole.
 
@@ -115,7 +115,7 @@ The proofs start once the file has been read, and stop at the diaries, except wh
 - That a diary has every note and phrase that its toy sang, at the right time.
 - The groups, their leaders and the chart's marks for screens, which are compared with plain models that look at each millisecond.
 - That each of the three signals stops a run, while the toys sing or either file is written, and leaves the folder as it was.
-- The size of a toy's state, reading the file, the sound and charts themselves, and that no output replaces the shelf file or the other output.
+- The size of a toy's state, reading the file, the sound and charts themselves, and that no output replaces the shelf file, the report or the other output.
 
 ## How close they keep
 This is how far apart sixteen toys came in, from 0:40 on, with a phrase each second and clocks of +1% and -1% by turns. It's measured, so another seed may do worse.

@@ -40,6 +40,8 @@ fn run(options: Options) {
   protect_shelf_file(options.file.path(), sound_path, "--sound")
   protect_shelf_file(options.file.path(), chart_path, "--chart")
   keep_apart(chart_path, sound_path)
+  protect_report(sound_path, "--sound")
+  protect_report(chart_path, "--chart")
 
   diaries = shelf.perform(plan, options.seed)
   if chart_path is some(path) {
@@ -67,6 +69,17 @@ fn protect_shelf_file(file: Path, output: Path?, option: Str) {
   path = output else return
   is_same = io.is_same_file(path, file) catch e { fail Failure.write_failed("{e}") }
   if is_same { fail Failure.bad_output("{option} is the shelf file") }
+}
+
+// A save would take the name from the file that the report goes to. /dev/null has nothing to lose.
+fn protect_report(output: Path?, option: Str) {
+  path = output else return
+  is_lost = (io.is_same_file(path, "/dev/stdout")
+      and not io.is_same_file(path, "/dev/null")) catch e {
+    fail Failure.write_failed("{e}")
+  }
+
+  if is_lost { fail Failure.bad_output("{option} is the standard output") }
 }
 
 // Refuses outputs that are one file. If it doesn't exist yet, only their names can be compared.
