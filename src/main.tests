@@ -720,3 +720,81 @@ test "toys with perfect clocks keep the written tempo through takeovers" with sc
     """
   expect_output(file, "--groups --chart /dev/null", expected)
 }
+
+test "a title keeps its number, up to a comment" with scenarios {
+  file = """
+    song Symphony #5
+      times 1
+      phrase G4 G4 G4 Eb4
+      part all
+    song Symphony #9 # Beethoven's #1 tune
+      times 1
+      phrase F#4 F#4 G4 A4
+      part all
+    toy Moss C4-C5 clock 0%
+    end 11
+    """
+  expected = """
+    Moss (C4-C5, clock +0.00%)
+      0:00.0 to 0:11.0  on the shelf
+      0:02.4 to 0:11.0  leads
+      0:04.4 to 0:06.4  Symphony #5, all: 1 phrase from no. 1
+      0:08.4 to 0:10.4  Symphony #9, all: 1 phrase from no. 1
+      messages: 36 sent, 0 received, 0 lost to collisions
+    """
+  expect_output(file, "", expected)
+}
+
+test "a title can start with a number, and have several" with scenarios {
+  file = """
+    song #9 Dream in F# #2b #later
+      phrase C4 D4
+      part low
+      part high after 0 octave +2
+    toy Moss C4-C5 clock 0%
+    end 8
+    """
+  expected = """
+    Moss (C4-C5, clock +0.00%)
+      0:00.0 to 0:08.0  on the shelf
+      0:02.4 to 0:08.0  leads
+      0:04.4 to 0:06.4  #9 Dream in F# #2b, low: 2 phrases from no. 1
+      messages: 24 sent, 0 received, 0 lost to collisions
+
+    No toy has the range for #9 Dream in F# #2b, high.
+    """
+  expect_output(file, "", expected)
+}
+
+test "any other word that starts with `#` begins a comment" with scenarios {
+  file = """
+    #1 is only a comment
+    song Round # 5
+      times 1 #2
+      phrase C4 D4 #4 E4
+      part all #1
+    song Catch #five #5
+      times 1
+      phrase E4 F4
+      part all
+    toy Moss C4-C5 clock 0% #1 singer
+    end 9 #10
+    """
+  expected = """
+    Moss (C4-C5, clock +0.00%)
+      0:00.0 to 0:09.0  on the shelf
+      0:02.4 to 0:09.0  leads
+      0:04.4 to 0:05.4  Round, all: 1 phrase from no. 1
+      0:07.4 to 0:08.4  Catch, all: 1 phrase from no. 1
+      messages: 29 sent, 0 received, 0 lost to collisions
+    """
+  expect_output(file, "", expected)
+}
+
+test "a song whose title is only a comment is refused" with scenarios {
+  with_tool(() => {
+    write_file("a.shelf", "song # 5\n  phrase C4 D4\n  part all\ntoy Moss C4-C5 clock 0%\nend 8\n")
+    expect run_command("a.shelf")
+      == CommandResult { exit_code: 1, stderr: "shelf: a.shelf:1: the song needs a title\n" }
+  })
+}
