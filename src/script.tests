@@ -326,3 +326,40 @@ test "a damaged file is read or refused, without a panic" (position: u16, cut: u
   at = Int(position) % sample.size
   _ = complaint(sample[..at] + insert + sample[min(at + cut % 4, sample.size)..])
 }
+
+// Words that can be in a title, and words that begin a comment even there.
+const title_words: [Str] = ["Air", "song", "5", "F#", "a#1", "#0", "#9", "#25", "#2b", "#1#"]
+const comment_starts: [Str] = ["#", "##1", "#five", "#-1", "#/", "#:", "#٥"]
+
+type Picks = List<u8> where it.size <= 5
+
+fn picked(words: [Str], picks: Picks) -> Text {
+  picks.map(pick => Text(words[pick % words.size])).join(" ")
+}
+
+test "a title is read whole, and no comment is read into it" (
+  first: u8,
+  rest: Picks,
+  start: u8?,
+  remarks: Picks,
+) {
+  title = picked(title_words, [first])
+    + if rest.is_empty() { "" } else { " {picked(title_words, rest)}" }
+  comment = if start is some(pick) {
+    "{picked(comment_starts, [pick])} {picked(title_words, remarks)}"
+  } else {
+    ""
+  }
+
+  plan = parse("{least}song {title} {comment}\nphrase C4\npart p")
+  expect plan.book.tracks[1].song.title == title
+}
+
+test "on any other line, `#` and a digit begin a comment" {
+  comment = "#{each(0..=9)} song #1"
+  lines = sample.lines().map(line => {
+    if line.trim().starts_with("song") { Text(line) } else { "{line} {comment}" }
+  })
+
+  expect parse(lines.join("\n")) == parse(sample)
+}
