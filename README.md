@@ -49,7 +49,9 @@ Ctrl-C, a request to terminate or a hangup stops the run within about a second, 
 
 A song has at most one `tempo` and one `times`, and they come before its first `phrase`. A part gives `after`, `octave` and `transpose` at most once each. Anything else is refused as a mistake.
 
-A word that starts with `#` begins a comment. A toy or a screen has to be declared before it's named, and no two of them can share a name. There can be 16 screens.
+A word that starts with `#` begins a comment. But on a `song` line, one that starts with `#` and then a digit, 0 to 9, is part of the title, unless a comment has already begun. So `song Symphony #5 # my #1 tune` has the title `Symphony #5`.
+
+A toy or a screen has to be declared before it's named, and no two of them can share a name. There can be 16 screens.
 
 A message has room for 16 toys, 8 parts a song and 69 minutes of songs, and a WAV file for 9 hours. Sixteen toys take about 4 seconds to sing for 9 hours, and 13 with both files, on four cores. Every note is kept in memory: that run takes 80 MB, and one of nothing but 3 ms notes takes 6 GB.
 

@@ -38,13 +38,19 @@ pub fn parse(text: Str) -> Plan fails Mistake {
   var draft = Draft {}
   for index, whole in text.trim_prefix("\u{feff}").lines() {
     var words = whole.words().map(word => Text(word))
-    words.truncate(words.find_where(word => word.starts_with("#")) else words.size)
+    is_song = words.first() == "song"
+    words.truncate(words.find_where(word => begins_comment(word, is_song)) else words.size)
     if words.is_empty() { continue }
     keyword = words.remove(0)
     draft.read(Line { number: index + 1, keyword, words })
   }
 
   draft.finish()
+}
+
+// A song's title can have a number, as in `Symphony #5`.
+fn begins_comment(word: Str, is_song: Bool) -> Bool {
+  word.starts_with("#") and not (is_song and word.get(1) is some('0'..='9'))
 }
 
 fn Line.mistake(self, message: Str) -> Mistake { Mistake { line: @number, message } }
