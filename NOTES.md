@@ -22,6 +22,9 @@ None.
 16. A run that exits with 0 has kept its report and every output.
 
 ## Other rules that a user would notice
+- **A limit.** With too few toys, the lowest parts are sung, so the first may not be.
+- **A limit.** Parts at different intervals can lose a phrase even with staggered entries. The owner measured that in 0.6% of songs with four parts, and 14% with eight.
+- **A limit.** A long row of newcomers can start its own group, and send the shelf back to its first song.
 - Everyone in a round sings the same tune, so a part is that tune with a late entry and an interval, and the user gives both. A toy never changes the interval to suit itself.
 - Only the sum of a part's `octave` and `transpose` matters, even to the casting. So `transpose -12` gives the same run as `octave -1`.
 - A toy that's removed is switched off and falls silent at once, even if it's the leader. It's the toys that stay who finish their phrases.

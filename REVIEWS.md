@@ -1,5 +1,7 @@
 # Reviews
 
+Both bugs below have since been fixed. Each point that was left for the owner has been fixed too, or is a limit in NOTES.md.
+
 ## 2027-01-09, at 841415c
 One bug, which is rare. I found none in `transpose`.
 
