@@ -160,6 +160,10 @@ pub fn Beat.tick(edit self, me: ToyId, loop_ms: LoopMs) {
   claim if old @age + 1 < stale_ms { @leader == old @leader }
   claim (@trim - old @trim).abs() <= if @leader == me { 1 } else { 0 }
 
+  // The trim alone sets how far the beat moves, for a leader as for a follower.
+  spec reached = old @fraction + one_ms + old @trim
+  claim @position == (old @position + reached / one_ms) % loop_ms and @fraction == reached % one_ms
+
   sum = Int(@fraction) + one_ms + @trim
   @fraction = u16(sum % one_ms)
   @position = later(@position, u8(sum / one_ms), loop_ms)
