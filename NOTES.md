@@ -1,7 +1,7 @@
 # Notes
 
 ## Open questions about the spec
-None.
+- **Is a step in tempo acceptable when a newcomer takes over?** The tempo mustn't lurch at a takeover. But messages don't carry it, and a newcomer takes some ten seconds to learn it. If the leader goes sooner and the newcomer wins the lead, the group steps toward the newcomer's clock. With clocks 2% apart, the step is 2% if it had half a second, and 0.7% if it had five. Avoiding it would take a longer message or another rule for who leads, and either would change existing runs.
 
 ## Rules that must always hold
 1. A toy never sings a note outside its range.
@@ -49,7 +49,6 @@ None.
 - A shelf with only one song keeps its cast each time round.
 - A toy changes part only between phrases, and picks the new part up wherever that part has got to. If it changes just after a boundary, it waits for the next one.
 - A clock's error affects a toy's timing, but not its tuning. A toy that takes over starts at the tempo that it had learned, and eases to its own clock's by about 0.02% a second.
-- Messages don't carry the tempo, and a newcomer takes some ten seconds to learn it. If the leader goes sooner and the newcomer takes over, the tempo steps toward the newcomer's clock.
 - A number that's out of range is reported as that, even in a setting that's also repeated or misplaced. A `tempo` or `times` that's both repeated and misplaced is reported as misplaced.
 - Moves at the same time happen in the file's order. Adding a toy that's there, removing one that isn't, or a move after the end is a mistake.
 - The messages for an unknown keyword, and for an unknown name in an `at` line, mention screens even in a file that has none.

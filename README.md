@@ -108,7 +108,7 @@ The proofs start once the file has been read, and stop at the diaries, except wh
 ## What's only tested
 - That linked toys do sing, and settle on one leader, on entries within 15 ms of each other and on as many parts as a full search can cover. This is tried on generated shelves where toys come and go, with one song whose parts are at any intervals, and with two that have parts in different octaves. Sixteen toys in a crowd, a row and a star also keep their leader and parts for nine hours. It rests on chance, since any message can collide.
 - That the same goes for each group that screens leave, and for the whole shelf once they've gone, and that a toy keeps ticking when it's cut off. This is tried on generated shelves, and on a row of sixteen that's cut anywhere for up to a minute.
-- That a row of sixteen keeps within 15 ms after generated series of handovers, and that three minutes later the tempo is no further off than the worst clock, plus 0.1%. The same goes for each 67-minute song in nine hours of a ring whose lead changes each minute, with seeds 1 to 12. Also that the tempo doesn't lurch at a takeover, and that no gap in the news teaches a toy a rate beyond the leader's.
+- That a row of sixteen keeps within 15 ms after generated series of handovers, and that three minutes later the tempo is no further off than the worst clock, plus 0.1%. The same goes for each 67-minute song in nine hours of a ring whose lead changes each minute, with seeds 1 to 12. Also that the tempo doesn't lurch when a settled toy takes over, and that no gap in the news teaches a toy a rate beyond the leader's.
 - That a toy on a steady beat comes in within 7 ms of it or waits for the next phrase, whenever it changes seats.
 - That the sixteen in a crowd, a row and a star, with clocks of +1% and -1% by turns, come in within 15 ms at every entry from 0:40 to 4:40. The row is tried with seeds 1 to 100. And that 2 ms of jitter either way doesn't change a toy's rate.
 - That `transpose 0` changes nothing, and that a transposed solo has the same report, sound and chart as its notes written out.
