@@ -5,7 +5,7 @@ Simulates toys that find one another by infrared, elect a leader, agree on a bea
     stet build -o tmp/shelf
     tmp/shelf examples/nursery.shelf --sound tmp/nursery.wav --chart tmp/nursery.svg
 
-The same file gives the same run, and `--seed N` gives another. `--groups` adds who was linked to whom. The exit code is 1 for a mistake in the file, 2 for a bad command line or a file that can't be read, and 3 if output can't be written. It's a bad command line if `--chart` or `--sound` is the same file as the standard output, unless that's /dev/null.
+The same file gives the same run, and `--seed N` gives another. `--groups` adds who was linked to whom. The exit code is 1 for a mistake in the file, 2 for a bad command line or a file that can't be read, and 3 if output can't be written. An output replaces a file of that name. But it's a bad command line if `--chart` or `--sound` is the shelf file or the other output, or is the same file as the standard output, unless that's /dev/null.
 
 Ctrl-C, a request to terminate or a hangup stops the run within about a second, and it ends by that signal. No unfinished sound or chart is left, and an older file of that name stays whole.
 
@@ -72,7 +72,7 @@ A group is all the toys on the shelf that are linked by sight, directly or throu
 ## How the toys do it
 A toy (src/toy.stet) has 64 bytes of state, the songs in ROM, and only integers. About four times a second it flashes a message of 4 to 12 bytes (src/frame.stet), which is lost wherever it overlaps another (src/air.stet).
 
-- **The leader** (src/beat.stet). A new toy listens for two or three seconds, and leads if it hears nobody. Toys pass on their news of the leader, with its age, and take over when it's seven seconds old. If two leaders meet, the deeper voice wins.
+- **The leader** (src/beat.stet). A new toy listens for two or three seconds, and leads if it hears nobody. Toys pass on their news of the leader, with its age, and take over when it's seven seconds old. If two leaders meet, the one with the lower top note wins, or else the one that's declared first.
 - **The beat.** Fresher news sets a toy's phase. It trims the rate only once its corrections add up to more than 4 ms, so that jitter doesn't grow along a row. A new leader starts at the rate that it had learned, and eases back to its own clock's. A toy's voice (src/voice.stet) leans toward that beat by at most a millisecond in sixteen.
 - **The parts** (src/cast.stet). Each message says who holds each part. While one is vacant, toys shift about so as to cover as many as their ranges allow. Spare toys double a part.
 
