@@ -1,8 +1,8 @@
 import random
 import ./samples {
-  Compass, FewOctaves, Intervals, Reach, any_note, canon_at, most_parts, round, voice_for,
+  Compass, Interval, Intervals, Octaves, Reach, any_note, intervals_of, most_parts, octave_down,
+  octave_up, round, unison, voice_for,
 }
-import ./song { Octave }
 
 fn cast_of(holders: [ToyId?]) -> Cast {
   var cast = Cast {}
@@ -13,41 +13,49 @@ fn cast_of(holders: [ToyId?]) -> Cast {
   cast
 }
 
-fn settled(holders: [ToyId?], me: ToyId, voice: Range, octaves: [Octave]) -> Cast {
+fn settled(holders: [ToyId?], me: ToyId, voice: Range, parts: [Interval]) -> Cast {
   var cast = cast_of(holders)
-  cast.settle(me, voice, round(octaves))
+  cast.settle(me, voice, round(parts))
   cast
 }
 
 test "a newcomer fills a gap, and pushes nobody out if it needn't" {
-  expect settled([5, none], 1, any_note, [-1, 0]) == cast_of([5, 1])
-  expect settled([5, 6], 1, any_note, [-1, 0]) == cast_of([5, 6])
+  expect settled([5, none], 1, any_note, [octave_down, unison]) == cast_of([5, 1])
+  expect settled([5, 6], 1, any_note, [octave_down, unison]) == cast_of([5, 6])
 }
 
 test "a toy with a wide range makes way for one with a narrow range" {
-  expect settled([5, none], 1, voice_for(0, 0), [0, 1]) == cast_of([1, none])
-  expect settled([none, 1], 1, voice_for(-1, 0), [-1, 0]) == cast_of([1, none])
+  expect settled([5, none], 1, voice_for(0, 0), [unison, octave_up]) == cast_of([1, none])
+  expect settled([none, 1], 1, voice_for(-1, 0), [octave_down, unison]) == cast_of([1, none])
 }
 
 test "a toy that moves down takes a vacant seat before a held one" {
-  expect settled([5, none, 1], 1, any_note, [-1, -1, 0]) == cast_of([5, 1, none])
+  expect settled([5, none, 1], 1, any_note, [octave_down, octave_down, unison])
+    == cast_of([5, 1, none])
 }
 
+const fourth_down = Interval { octave: 0, transpose: -5 }
+
 test "a toy moves down to the part that sounds lowest, however that's written" {
-  (high, low) = each(((0, 0), (0, -5)), ((-1, 12), (0, -5)), ((0, -5), (-1, 0)))
+  (high, low) = each(
+    (unison, fourth_down),
+    (Interval { octave: -1, transpose: 12 }, fourth_down),
+    (fourth_down, octave_down),
+  )
+
   var cast = cast_of([1, none])
-  cast.settle(1, any_note, canon_at([high, low]))
+  cast.settle(1, any_note, round([high, low]))
   expect cast == cast_of([none, 1])
 }
 
 test "a toy stays put if the vacant part is its own, written another way" {
   var cast = cast_of([none, 1])
-  cast.settle(1, any_note, canon_at([(-1, 7), (0, -5)]))
+  cast.settle(1, any_note, round([Interval { octave: -1, transpose: 7 }, fourth_down]))
   expect cast == cast_of([none, 1])
 }
 
 test "a spare toy doubles a part that fits it" {
-  song = round([0, 1, 0])
+  song = round([unison, octave_up, unison])
   expect cast_of([1, 2, 3]).part_for(4, voice_for(0, 0), song) == 2
   expect cast_of([1, 2, 3]).part_for(5, voice_for(1, 1), song) == 1
   expect cast_of([1, 2, 3]).part_for(4, voice_for(-1, -1), song) is none
@@ -76,16 +84,14 @@ test "a seat that isn't renewed falls vacant" {
   expect cast == Cast {}
 }
 
-type Octaves = List<FewOctaves> where 1 <= it.size <= max_parts
 type Reaches = List<Reach> where 1 <= it.size <= 16
 
 test "whatever order toys speak in, they cover as many parts as can be covered" (
-  few: Octaves,
+  octaves: Octaves,
   reaches: Reaches,
   seed: u8,
 ) {
-  song = round(few.map(octave => Octave(octave)))
-  expect_most_parts(song, reaches.map(reach => reach.voice()), seed)
+  expect_most_parts(round(intervals_of(octaves)), reaches.map(reach => reach.voice()), seed)
 }
 
 type Compasses = List<Compass> where 1 <= it.size <= 16
@@ -95,7 +101,7 @@ test "the same goes for parts at any intervals" (
   compasses: Compasses,
   seed: u8,
 ) {
-  expect_most_parts(canon_at(intervals), compasses.map(compass => compass.voice()), seed)
+  expect_most_parts(round(intervals), compasses.map(compass => compass.voice()), seed)
 }
 
 fn expect_most_parts(song: Song, ranges: [Range], seed: u8) {

@@ -1,4 +1,4 @@
-import ./samples { book_of, round }
+import ./samples { book_of, round, unison }
 import ./script
 import ./shelf
 
@@ -8,7 +8,7 @@ fn sung(from: Int, part: u8, phrase: u16) -> SungPhrase {
 }
 
 test "a run ends at a gap, a change of part or a jump in the tune" {
-  book = book_of([round([0, 0])])
+  book = book_of([round([unison, unison])])
   expect runs([], book) == []
   expect runs([sung(0, 0, 1), sung(1003, 0, 2), sung(2003, 0, 0)], book) == [(0, 3)]
   second = each(sung(2000, 0, 1), sung(1000, 1, 1), sung(1000, 0, 2))

@@ -12,16 +12,16 @@ pub fn voice_for(lowest: Octave, highest: Octave) -> Range {
   Range { low: u8(60 + 12 * lowest), high: u8(67 + 12 * highest) }
 }
 
-// Three one-second phrases that span C4 to G4, with a part for each octave. They enter a phrase
-// apart.
-pub fn round(octaves: [Octave], times: Int = 2) -> Song {
-  canon(octaves.map(octave => Interval { octave, transpose: 0 }), times)
-}
+// How far a part is moved from the written tune.
+pub data Interval { octave: Octave, transpose: Transpose = 0 }
 
-pub data Interval { octave: Octave, transpose: Transpose }
+pub const unison = Interval { octave: 0 }
+pub const octave_up = Interval { octave: 1 }
+pub const octave_down = Interval { octave: -1 }
 
-// The same round, with a part at each interval.
-pub fn canon(intervals: [Interval], times: Int = 2) -> Song {
+// Three one-second phrases that span C4 to G4, with a part at each interval. The parts enter a
+// phrase apart.
+pub fn round(intervals: [Interval], times: Int = 2) -> Song {
   phrases: List<Phrase> = [
     [Note { pitch: 60, ms: 500 }, Note { pitch: 62, ms: 500 }],
     [Note { pitch: 64, ms: 250 }, Note { pitch: none, ms: 250 }, Note { pitch: 65, ms: 500 }],
@@ -46,15 +46,18 @@ pub data Reach { from: FewOctaves, to: FewOctaves }
 
 pub fn Reach.voice(self) -> Range { voice_for(min(@from, @to), max(@from, @to)) }
 
-// The parts of a generated canon are within two octaves, and often share an `octave`.
-type NearOctave = Int where -1 <= it <= 0
-type Semitones = Int where -24 <= it <= 12
+// These are within two octaves of the tune, and often share an `octave`.
+type NearInterval = Interval where -1 <= it.octave <= 0
 
-pub type Intervals = List<(NearOctave, Transpose)> where 1 <= it.size <= max_parts
+// The parts of a generated round.
+pub type Intervals = List<NearInterval> where 1 <= it.size <= max_parts
+pub type Octaves = List<FewOctaves> where 1 <= it.size <= max_parts
 
-pub fn canon_at(intervals: Intervals, times: Int = 2) -> Song {
-  canon(intervals.map(((octave, transpose)) => Interval { octave, transpose }), times)
+pub fn intervals_of(octaves: Octaves) -> List<Interval> {
+  octaves.map(octave => Interval { octave })
 }
+
+type Semitones = Int where -24 <= it <= 12
 
 // A voice that reaches the tune when it's moved by any number of semitones between these two.
 pub data Compass { from: Semitones, to: Semitones }
@@ -136,7 +139,7 @@ pub fn Script.plan(self, step_ms: Int) -> Plan {
   }
 
   Plan {
-    book: book_of([round([0, 0])]),
+    book: book_of([round([unison, unison])]),
     creatures: List.filled_by(6, at => Creature { name: "T{at}", range: any_note }),
     sight,
     screens: @sides.map(((near, far)) => screen_of(near, far)),

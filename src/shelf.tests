@@ -4,11 +4,11 @@ import ./groups
 import ./pitch { Range }
 import ./plan { Action, ClockError, Move, Piece }
 import ./samples {
-  Compass, FewOctaves, Intervals, Reach, any_note, book_of, canon_at, is_on_shelf, most_parts,
-  round, screen_of, sees, voice_for,
+  Compass, Interval, Intervals, Octaves, Reach, any_note, book_of, intervals_of, is_on_shelf,
+  most_parts, octave_down, octave_up, round, screen_of, sees, unison, voice_for,
 }
 import ./script
-import ./song { Note, Octave, Part, Song }
+import ./song { Note, Part, Song }
 import ./voice { Cue, grace_ms }
 
 type Layout = open | row | star
@@ -27,9 +27,9 @@ fn Layout.sight(self, toys: Int) -> Sight {
 }
 
 // Everyone is there from the start, and the round outlasts the show.
-fn plan_for(voices: [Range], layout: Layout, octaves: [Octave], end: Ms) -> Plan {
+fn plan_for(voices: [Range], layout: Layout, parts: [Interval], end: Ms) -> Plan {
   Plan {
-    book: book_of([round(octaves, times: 100)]),
+    book: book_of([round(parts, times: 100)]),
     creatures: voices.map(range => Creature { name: "toy", range }),
     sight: layout.sight(voices.size),
     screens: [],
@@ -65,7 +65,7 @@ fn is_in_canon(chord: [SungPhrase]) -> Bool {
 fn parts_in(chord: [SungPhrase]) -> Int { Set.of(chord.map(phrase => phrase.cue.part)).size }
 
 test "four toys elect a leader, and sing a round in four parts" (seed: u8, layout: Layout) {
-  diaries = perform(plan_for([any_note; 4], layout, [0, 0, 0, 0], 20_000), seed)
+  diaries = perform(plan_for([any_note; 4], layout, [unison; 4], 20_000), seed)
   sung = chord(diaries, 18_000)
   expect leaders(diaries, 18_000) == 1
   expect parts_in(sung) == 4 and is_in_canon(sung) and spread_ms(sung) <= 8
@@ -75,9 +75,10 @@ test "four toys elect a leader, and sing a round in four parts" (seed: u8, layou
 test "parts come in as late as the user says, in any order" (seed: u8) {
   delays = [4, 0, 2]
   parts = List.filled_by(3, i => Part { name: "part{i}", delay: delays[i], octave: i - 1 })
-  song = Song.new("Staggered", round([0]).phrases, parts, 2)
+  song = Song.new("Staggered", round([unison]).phrases, parts, 2)
   voices = [voice_for(-1, -1), voice_for(0, 0), voice_for(1, 1)]
-  diaries = perform(Plan { ..plan_for(voices, :open, [0], 30_000), book: book_of([song]) }, seed)
+  diaries =
+    perform(Plan { ..plan_for(voices, :open, [unison], 30_000), book: book_of([song]) }, seed)
   top = diaries[1].phrases[6].span.from
   for part, diary in diaries {
     for turn, phrase in diary.phrases[6..12] {
@@ -89,7 +90,7 @@ test "parts come in as late as the user says, in any order" (seed: u8) {
 
 test "toys that can't see each other drift apart, and those that can don't" {
   can_see = each(false, true)
-  var plan = plan_for([any_note; 2], :open, [0], 100_000)
+  var plan = plan_for([any_note; 2], :open, [unison], 100_000)
   plan.creatures[0].clock = 10_000
   plan.creatures[1].clock = -10_000
   if not can_see { plan.sight = [0; 16] }
@@ -99,14 +100,14 @@ test "toys that can't see each other drift apart, and those that can don't" {
 
 // With these seeds, both toys are switched on with the same noise.
 test "twins with the same clock find each other" {
-  var plan = plan_for([any_note; 2], :open, [0, 0], 20_000)
+  var plan = plan_for([any_note; 2], :open, [unison, unison], 20_000)
   for edit creature in plan.creatures { creature.clock = 0 }
   diaries = perform(plan, each(31_038, 96_984))
   expect leaders(diaries, 18_000) == 1 and parts_in(chord(diaries, 18_000)) == 2
 }
 
 test "a clock that the plan leaves out is up to half a percent fast or slow" {
-  plan = plan_for([any_note; 16], :open, [0], 0)
+  plan = plan_for([any_note; 16], :open, [unison], 0)
   clocks =
     List.filled_by(20, seed => perform(plan, seed).map(diary => diary.clock)).join([]).sorted()
   expect -5000 <= clocks[0] < -4500 and 4500 < clocks[clocks.size - 1] <= 5000
@@ -121,7 +122,7 @@ test "when the leader goes, the others miss nothing, and elect another" (
   extra_ms: u16,
   layout: Layout,
 ) {
-  var plan = plan_for([any_note; 4], layout, [0, 0, 0], 30_000)
+  var plan = plan_for([any_note; 4], layout, [unison; 3], 30_000)
   gone = 15_000 + Int(extra_ms) % 1000
   before = perform(Plan { ..plan, end: gone }, seed)
   leader = before.find_where(diary => diary.reigns.last()?.to == gone) else panic("someone leads")
@@ -141,7 +142,7 @@ test "when the leader goes, the others miss nothing, and elect another" (
 }
 
 test "a newcomer joins at the next boundary, on the part that's free" (seed: u8, extra_ms: u16) {
-  var plan = plan_for([any_note; 3], :open, [0, 0, 0], 16_000)
+  var plan = plan_for([any_note; 3], :open, [unison; 3], 16_000)
   _ = plan.moves.remove(0)
   added = 10_000 + Int(extra_ms) % 1000
   plan.move(added, :add, 0)
@@ -153,7 +154,7 @@ test "a newcomer joins at the next boundary, on the part that's free" (seed: u8,
 }
 
 test "two groups merge when a toy is put between them" (seed: u8) {
-  var plan = plan_for([any_note; 5], :row, [0, 0, 0, 0], 35_000)
+  var plan = plan_for([any_note; 5], :row, [unison; 4], 35_000)
   plan.moves.truncate(2)
   plan.move(4500, :add, 3)
   plan.move(4500, :add, 4)
@@ -168,7 +169,7 @@ test "two groups merge when a toy is put between them" (seed: u8) {
 test "when two leaders meet, the deeper voice wins, or else the first" (seed: u8) {
   (first_top, last_top, winner) = each((79, 67, 2), (67, 79, 0), (67, 67, 0))
   voices = [Range { low: 12, high: u8(first_top) }, any_note, Range { low: 60, high: u8(last_top) }]
-  var plan = plan_for(voices, :row, [0], 10_000)
+  var plan = plan_for(voices, :row, [unison], 10_000)
   _ = plan.moves.remove(1)
   plan.move(5000, :add, 1)
   diaries = perform(plan, seed)
@@ -181,7 +182,7 @@ fn is_in_step(chord: [SungPhrase], within_ms: Int) -> Bool {
 }
 
 test "toys that are out of sight make no difference" (seed: u8, layout: Layout) {
-  var plan = plan_for([any_note; 6], layout, [0, 0, 0], 12_000)
+  var plan = plan_for([any_note; 6], layout, [unison; 3], 12_000)
   plan.sight = layout.sight(3)
   link(edit plan.sight, [3, 4, 5])
   with_others = perform(plan, seed)
@@ -190,7 +191,7 @@ test "toys that are out of sight make no difference" (seed: u8, layout: Layout) 
 }
 
 test "on a crowded shelf, messages collide" {
-  diaries = perform(plan_for([any_note; 16], :open, [0], 10_000), 1)
+  diaries = perform(plan_for([any_note; 16], :open, [unison], 10_000), 1)
   expect diaries.all(diary => diary.lost > 20 and diary.received > diary.lost)
 }
 
@@ -223,12 +224,11 @@ fn expect_whole_phrases(diary: Diary, plan: Plan) {
 data Guest { reach: Reach, clock: ClockError, sees: u8, also_sees: u8? }
 
 type Guests = List<Guest> where 1 <= it.size <= 16
-type Octaves = List<FewOctaves> where 1 <= it.size <= 8
 type Flips = List<(u8, u16)> where it.size <= 20
 
 // The guests are all linked. They come and go, and after 25 seconds they're all there to stay.
-fn party(guests: Guests, flips: Flips, octaves: [Octave], end: Ms) -> Plan {
-  var plan = plan_for(guests.map(guest => guest.reach.voice()), :open, octaves, end)
+fn party(guests: Guests, flips: Flips, parts: [Interval], end: Ms) -> Plan {
+  var plan = plan_for(guests.map(guest => guest.reach.voice()), :open, parts, end)
   plan.sight = [0; 16]
   for at, guest in guests {
     plan.creatures[at].clock = guest.clock
@@ -254,16 +254,16 @@ fn party(guests: Guests, flips: Flips, octaves: [Octave], end: Ms) -> Plan {
 
 test "after any comings and goings, linked toys settle on one beat and the most parts" (
   guests: Guests,
-  few: Octaves,
+  octaves: Octaves,
   flips: Flips,
   seed: u8,
 ) {
   set_time_limit(120s)
-  octaves = few.map(octave => Octave(octave))
-  plan = party(guests, flips, octaves, 60_000)
+  parts = intervals_of(octaves)
+  plan = party(guests, flips, parts, 60_000)
   diaries = perform(plan, seed)
   for diary in diaries { expect_whole_phrases(diary, plan) }
-  expect_settled(diaries, round(octaves), 58_000)
+  expect_settled(diaries, round(parts), 58_000)
 }
 
 test "the same goes for parts at any intervals, and each note is moved by just its part's" (
@@ -274,12 +274,11 @@ test "the same goes for parts at any intervals, and each note is moved by just i
   seed: u8,
 ) {
   set_time_limit(120s)
-  song = canon_at(intervals, times: 100)
-  var plan = Plan { ..party(guests, flips, [0], 60_000), book: book_of([song]) }
+  var plan = party(guests, flips, intervals, 60_000)
   for at, edit creature in plan.creatures { creature.range = compasses[at].voice() }
   diaries = perform(plan, seed)
   for diary in diaries { expect_whole_phrases(diary, plan) }
-  expect_settled(diaries, song, 58_000)
+  expect_settled(diaries, round(intervals), 58_000)
 }
 
 // Each toy reaches two neighboring parts, and the last just one, so only one cast covers them all.
@@ -287,9 +286,9 @@ test "eight toys find the one way to cover eight parts that are a semitone apart
   seed: u8,
   layout: Layout,
 ) {
-  song = canon_at(List.filled_by(8, i => (0, 7 - i)), times: 100)
+  parts = List.filled_by(8, i => Interval { octave: 0, transpose: 7 - i })
   voices = List.filled_by(8, i => Compass { from: i, to: min(i + 1, 7) }.voice())
-  plan = Plan { ..plan_for(voices, layout, [0], 30_000), book: book_of([song]) }
+  plan = plan_for(voices, layout, parts, 30_000)
   expect chord(perform(plan, seed), 28_000).map(phrase => phrase.cue.part)
     == [7, 6, 5, 4, 3, 2, 1, 0]
 }
@@ -313,20 +312,19 @@ fn last_ending(diaries: [Diary], plan: Plan, track: Size) -> Int? {
 
 test "a group follows its leader into songs with other parts, and covers the most of each" (
   guests: Guests,
-  few: [Octaves; 2],
+  octaves: [Octaves; 2],
   flips: Flips,
   seed: u8,
 ) {
   set_time_limit(120s)
-  octaves = few.map(parts => parts.map(octave => Octave(octave)))
   voices = guests.map(guest => guest.reach.voice())
-  var plan = party(guests, flips, [0], 135_000)
-  plan.book = book_of(octaves.map(parts => round(parts, times: 8)))
+  var plan = party(guests, flips, [unison], 135_000)
+  songs = octaves.map(drawn => round(intervals_of(drawn), times: 8))
+  plan.book = book_of(songs)
   diaries = perform(plan, seed)
   for diary in diaries { expect_whole_phrases(diary, plan) }
   expect worst_spread_ms(diaries, 60_000) <= 15
-  for track, parts in octaves {
-    song = round(parts)
+  for track, song in songs {
     end = last_ending(diaries, plan, track) else {
       expect most_parts(song, voices) == 0
       continue
@@ -346,8 +344,10 @@ test "a trio is recast in each pause, and sings every part of each song whole" (
   seed: u8,
   layout: Layout,
 ) {
-  var plan = plan_for([voice_for(-1, -1), voice_for(-1, 0), voice_for(0, 1)], layout, [0], 55_000)
-  plan.book = book_of([round([-1, 0, 1]), round([0, -1, -1])])
+  var plan =
+    plan_for([voice_for(-1, -1), voice_for(-1, 0), voice_for(0, 1)], layout, [unison], 55_000)
+  plan.book =
+    book_of([round([octave_down, unison, octave_up]), round([unison, octave_down, octave_down])])
   cues = perform(plan, seed).map(diary => diary.phrases.map(phrase => phrase.cue))
   for turn in 0..4 {
     var parts = List<u8>()
@@ -364,7 +364,7 @@ test "a trio is recast in each pause, and sings every part of each song whole" (
 
 // Generated shelves are small and brief, so this is the largest, with the worst clocks.
 fn sixteen_toys(layout: Layout) -> Plan {
-  var plan = plan_for([any_note; 16], layout, [0; 8], 280_000)
+  var plan = plan_for([any_note; 16], layout, [unison; 8], 280_000)
   for at, edit creature in plan.creatures { creature.clock = 10_000 - at % 2 * 20_000 }
   plan
 }
@@ -404,7 +404,7 @@ test "a row of sixteen comes in within 15 ms at every entry, for each of a hundr
 test "a slow toy keeps up, even in a song of the shortest notes" {
   phrase = List.filled(75, Note { pitch: 60, ms: 4 })
   song = Song.new("Trill", [phrase], [Part { name: "all", delay: 0, octave: 0 }], 100)
-  var plan = Plan { ..plan_for([any_note; 2], :open, [0], 36_000), book: book_of([song]) }
+  var plan = Plan { ..plan_for([any_note; 2], :open, [unison], 36_000), book: book_of([song]) }
   plan.creatures[0].clock = 10_000
   plan.creatures[1].clock = -10_000
   plan.moves[1].at = 3000
@@ -470,13 +470,13 @@ test "toys hear just what a plain log of the frames says that they could" (
   seed: u8,
 ) {
   set_time_limit(120s)
-  plan = party(guests, flips, [0, -1, 1], 8000)
+  plan = party(guests, flips, [unison, octave_down, octave_up], 8000)
   expect perform(plan, seed) == perform_plainly(plan, seed)
 }
 
 // Generated shelves have few collisions, and seldom move a toy in the middle of a frame.
 test "the same goes for a crowd whose toys keep being snatched and put back" {
-  var plan = plan_for([any_note; 16], each(Layout.all), [0; 8], 12_000)
+  var plan = plan_for([any_note; 16], each(Layout.all), [unison; 8], 12_000)
   for turn in 0..120 {
     plan.move(4000 + 61 * turn, :remove, u8(turn * 5 % 16))
     plan.move(4000 + 61 * turn + turn % 3, :add, u8(turn * 5 % 16))
@@ -500,7 +500,7 @@ test "the same goes for a crowd whose screens flicker in the middle of frames" (
   seed: u8,
 ) {
   set_time_limit(120s)
-  var plan = plan_for([any_note; 16], layout, [0; 8], 4000)
+  var plan = plan_for([any_note; 16], layout, [unison; 8], 4000)
   plan.screens = [screen_of(0x00ff, 0xff00)] + sides.map(((near, far)) => screen_of(near, far))
   var rng = random.new(seed), now = 3000
   while now < 3900 {
@@ -518,7 +518,7 @@ test "the same goes for a crowd whose screens flicker in the middle of frames" (
 }
 
 test "a screen that's always there is like having no line of sight" (seed: u8) {
-  var screened = plan_for([any_note; 6], :open, [0, 0, 0], 12_000), apart = copy screened
+  var screened = plan_for([any_note; 6], :open, [unison; 3], 12_000), apart = copy screened
   screened.screens = [screen_of(0b000111, 0b111000)]
   screened.flip_screen(0, 0)
   apart.sight = Layout.open.sight(3)
@@ -531,16 +531,16 @@ type ScreenFlips = List<(u8, u16)> where it.size <= 10
 // The screens move up to eight seconds apart, so a cut may or may not last until a toy takes over.
 test "toys that are cut off finish their phrases, and every group that's left settles" (
   guests: Guests,
-  few: Octaves,
+  octaves: Octaves,
   flips: Flips,
   sides: [(u16, u16); 3],
   screen_flips: ScreenFlips,
   seed: u8,
 ) {
   set_time_limit(120s)
-  octaves = few.map(octave => Octave(octave))
-  var plan = party(guests, flips, octaves, 0), now = 0
-  plan.book = book_of([round(octaves, times: 200)])
+  parts = intervals_of(octaves)
+  var plan = party(guests, flips, parts, 0), now = 0
+  plan.book = book_of([round(parts, times: 200)])
   plan.screens =
     [screen_of(sides[0].0, 0xffff)] + sides[1..].map(((near, far)) => screen_of(near, far))
   for (which, delay) in screen_flips {
@@ -560,7 +560,7 @@ test "toys that are cut off finish their phrases, and every group that's left se
   for group in groups.find(plan) {
     if group.span.to < lifted { continue }
     members = List.filled_by(guests.size, at => at).filter(at => has(group.toys, u8(at)))
-    expect_settled(members.map(at => diaries[at]), round(octaves), group.span.to - 2000)
+    expect_settled(members.map(at => diaries[at]), round(parts), group.span.to - 2000)
   }
 }
 
@@ -577,7 +577,7 @@ test "a row of sixteen that's cut anywhere, for any time, is soon together again
   plan.end = 40_000 + Int(cut_ms)
   diaries = perform(plan, seed)
   for diary in diaries { expect_whole_phrases(diary, plan) }
-  expect_settled(diaries, round([0; 8]), plan.end - 2000)
+  expect_settled(diaries, round([unison; 8]), plan.end - 2000)
 }
 
 // A newcomer sees the leader for a moment, and is then hidden from it. Once it has seen the leader
@@ -591,8 +591,8 @@ type HiddenMs = Int where 0 <= it <= 6500
 // that's left, which is the first, since the turns come in pairs.
 fn after_handovers(clocks: [ClockError; 3], pairs: [[Handover; 2]], more_ms: Ms) -> Plan {
   joined = 10_000 + 30_000 * pairs.size
-  var plan = plan_for([any_note; 16], :row, [0], joined + more_ms)
-  plan.book = book_of([round([0], times: 1000)])
+  var plan = plan_for([any_note; 16], :row, [unison], joined + more_ms)
+  plan.book = book_of([round([unison], times: 1000)])
   for at, edit creature in plan.creatures { creature.clock = clocks[min(at, 2)] }
   plan.sight = [0; 16]
   for toy in 1..16 {
@@ -647,7 +647,7 @@ test "after any handovers, a row keeps together, and in three minutes the tempo 
 test "a new leader goes from the old one's tempo to its own without a lurch" (seed: u8) {
   (old_clock, new_clock, old_ms, new_ms) =
     each((10_000, -10_000, 990, 1010), (-10_000, 10_000, 1010, 990))
-  var plan = plan_for([any_note; 2], :open, [0], 240_000)
+  var plan = plan_for([any_note; 2], :open, [unison], 240_000)
   plan.creatures[0].clock = ClockError(old_clock)
   plan.creatures[1].clock = ClockError(new_clock)
   plan.moves[1].at = 3000

@@ -2,9 +2,9 @@ import bytes
 import random
 import ./beat { News }
 import ./cast { Seat, vacant }
-import ./samples { any_note, book_of, round, voice_for }
+import ./samples { any_note, book_of, octave_down, octave_up, round, unison, voice_for }
 
-const book = book_of([round([0, -1]), round([1], times: 1)])
+const book = book_of([round([unison, octave_down]), round([octave_up], times: 1)])
 
 fn beacon(leader: ToyId, position: Position) -> Frame {
   encode(Message { news: News { leader, age: 0, position }, cast: Cast {} })
@@ -145,7 +145,10 @@ test "on a steady beat, a toy comes in on time or not at all, whatever seats it 
   id: ToyId,
   seed: Seed,
 ) {
-  songs = book_of([round([0, 0, -1, -1, 1, 1]), round([1, 0, -1])])
+  songs = book_of([
+    round([unison, unison, octave_down, octave_down, octave_up, octave_up]),
+    round([octave_up, unison, octave_down]),
+  ])
   var toy = Toy.new(id, any_note, seed), rng = random.new(seed), entries = 0
   for now in 990..5 * songs.loop_ms {
     if toy.tick(songs).change == :new_phrase {

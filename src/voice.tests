@@ -1,6 +1,6 @@
-import ./samples { Interval, any_note, book_of, canon, round }
+import ./samples { Interval, any_note, book_of, octave_down, round, unison }
 
-const book = book_of([round([0, -1]), canon([Interval { octave: -1, transpose: 7 }])])
+const book = book_of([round([unison, octave_down]), round([Interval { octave: -1, transpose: 7 }])])
 
 // Plays a phrase to its end, and returns each note's pitch and the ticks that it took.
 fn Voice.play(edit self, beat_at: fn(Int) -> Int) -> List<(Pitch?, Int)> {
