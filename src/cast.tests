@@ -1,7 +1,7 @@
 import random
 import ./samples {
-  Compass, Interval, Intervals, Octaves, Reach, any_note, intervals_of, most_parts, octave_down,
-  octave_up, round, unison, voice_for,
+  Interval, Intervals, Octaves, Reach, any_note, intervals_of, most_parts, octave_down, octave_up,
+  round, unison, voice_for,
 }
 
 fn cast_of(holders: [ToyId?]) -> Cast {
@@ -86,26 +86,24 @@ test "a seat that isn't renewed falls vacant" {
 
 type Reaches = List<Reach> where 1 <= it.size <= 16
 
-test "whatever order toys speak in, they cover as many parts as can be covered" (
+test "whatever order toys speak in, they cover the most parts that are whole octaves apart" (
   octaves: Octaves,
   reaches: Reaches,
   seed: u8,
 ) {
-  expect_most_parts(round(intervals_of(octaves)), reaches.map(reach => reach.voice()), seed)
+  expect_most_parts(round(intervals_of(octaves)), reaches.map(reach => reach.in_octaves()), seed)
 }
 
-type Compasses = List<Compass> where 1 <= it.size <= 16
-
-test "the same goes for parts at any intervals" (
+test "whatever order toys speak in, they cover the most parts that are at any intervals" (
   intervals: Intervals,
-  compasses: Compasses,
+  reaches: Reaches,
   seed: u8,
 ) {
-  expect_most_parts(round(intervals), compasses.map(compass => compass.voice()), seed)
+  expect_most_parts(round(intervals), reaches, seed)
 }
 
-fn expect_most_parts(song: Song, ranges: [Range], seed: u8) {
-  voices = ranges.sorted_by(voice => voice.high)
+fn expect_most_parts(song: Song, reaches: [Reach], seed: u8) {
+  voices = reaches.map(reach => reach.voice()).sorted_by(voice => voice.high)
   var casts = List.filled(voices.size, Cast {}), rng = random.new(seed)
   var order = List.filled_by(voices.size, i => ToyId(i))
   for turn in 0..60 {

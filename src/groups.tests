@@ -1,5 +1,5 @@
 import random
-import ./samples { Script, any_note, is_on_shelf, sees }
+import ./samples { BusyShelf, any_note, is_on_shelf, sees }
 
 // The toys that are linked to this one, found by following every line of sight from each.
 fn group_of(plan: Plan, toy: Size, ms: Int) -> Toys {
@@ -17,8 +17,8 @@ fn group_of(plan: Plan, toy: Size, ms: Int) -> Toys {
   u16(found.sum(member => Int(2).pow(member)))
 }
 
-test "the groups are those of a plain model, which looks at each millisecond" (script: Script) {
-  plan = script.plan(step_ms: 1)
+test "the groups are those of a plain model, which looks at each millisecond" (busy: BusyShelf) {
+  plan = busy.plan(step_ms: 1)
   var expected = List<Group>()
   for from in 0..plan.end {
     for toy in 0..plan.creatures.size {

@@ -40,11 +40,7 @@ pub fn book_of(songs: [Song]) -> Songbook {
 }
 
 // With so few octaves, generated voices often compete for a part.
-pub type FewOctaves = Int where -2 <= it <= 1
-
-pub data Reach { from: FewOctaves, to: FewOctaves }
-
-pub fn Reach.voice(self) -> Range { voice_for(min(@from, @to), max(@from, @to)) }
+type FewOctaves = Int where -2 <= it <= 1
 
 // These are within two octaves of the tune, and often share an `octave`.
 type NearInterval = Interval where -1 <= it.octave <= 0
@@ -57,13 +53,19 @@ pub fn intervals_of(octaves: Octaves) -> List<Interval> {
   octaves.map(octave => Interval { octave })
 }
 
-type Semitones = Int where -24 <= it <= 12
+// A generated voice, which reaches the tune when it's moved by any interval between these two.
+pub data Reach { from: ReachEnd, to: ReachEnd }
 
-// A voice that reaches the tune when it's moved by any number of semitones between these two.
-pub data Compass { from: Semitones, to: Semitones }
+pub data ReachEnd { octave: FewOctaves, transpose: Transpose }
 
-pub fn Compass.voice(self) -> Range {
-  Range { low: u8(60 + min(@from, @to)), high: u8(67 + max(@from, @to)) }
+pub fn Reach.voice(self) -> Range {
+  (from, to) = (12 * @from.octave + @from.transpose, 12 * @to.octave + @to.transpose)
+  Range { low: u8(60 + min(from, to)), high: u8(67 + max(from, to)) }
+}
+
+// A voice that goes by whole octaves more often fits parts that do.
+pub fn Reach.in_octaves(self) -> Reach {
+  Reach { from: ReachEnd { ..@from, transpose: 0 }, to: ReachEnd { ..@to, transpose: 0 } }
 }
 
 // The most of a round's parts that these voices could cover, found by trying every set of parts.
@@ -104,18 +106,20 @@ pub fn sees(plan: Plan, toy: Size, other: Size, ms: Int) -> Bool {
 }
 
 // A generated shelf of six toys and three screens, which come and go, often at the same moment.
-pub type Script {
+pub type BusyShelf {
   blind_pairs: u16,
   sides: [(u8, u8); 3],
   is_on: [Bool; 9],
-  flips: Flips,
+  changes: Changes,
   last_steps: Steps,
 }
 
 type Steps = Int where 0 <= it <= 2
-type Flips = List<(u8, Steps)> where it.size <= 30
 
-pub fn Script.plan(self, step_ms: Int) -> Plan {
+// Each change is which of the nine comes or goes, and how long after the change before.
+type Changes = List<(u8, Steps)> where it.size <= 30
+
+pub fn BusyShelf.plan(self, step_ms: Int) -> Plan {
   var sight: Sight = [0; 16], pair = 0
   for toy in 0..6 {
     for other in 0..toy {
@@ -131,7 +135,7 @@ pub fn Script.plan(self, step_ms: Int) -> Plan {
     if is_on[at] { moves.push(Move { at: 0, action: :add, piece }) }
   }
 
-  for (which, steps) in @flips {
+  for (which, steps) in @changes {
     at = which % 9
     now += steps * step_ms
     moves.push(Move { at: now, action: if is_on[at] { :remove } else { :add }, piece: pieces[at] })

@@ -4,8 +4,8 @@ import ./groups
 import ./pitch { Range }
 import ./plan { Action, ClockError, Move, Piece }
 import ./samples {
-  Compass, Interval, Intervals, Octaves, Reach, any_note, book_of, intervals_of, is_on_shelf,
-  most_parts, octave_down, octave_up, round, screen_of, sees, unison, voice_for,
+  Interval, Intervals, Octaves, Reach, any_note, book_of, intervals_of, is_on_shelf, most_parts,
+  octave_down, octave_up, round, screen_of, sees, unison, voice_for,
 }
 import ./script
 import ./song { Note, Part, Song }
@@ -224,10 +224,18 @@ fn expect_whole_phrases(diary: Diary, plan: Plan) {
 data Guest { reach: Reach, clock: ClockError, sees: u8, also_sees: u8? }
 
 type Guests = List<Guest> where 1 <= it.size <= 16
-type Flips = List<(u8, u16)> where it.size <= 20
+
+// Adds a toy or a screen that's away, or removes one that's there, a while after the last flip.
+data Flip { which: u8, delay: u16 }
+
+type ToyFlips = List<Flip> where it.size <= 20
+
+fn in_octaves(guests: [Guest]) -> List<Guest> {
+  guests.map(guest => Guest { ..guest, reach: guest.reach.in_octaves() })
+}
 
 // The guests are all linked. They come and go, and after 25 seconds they're all there to stay.
-fn party(guests: Guests, flips: Flips, parts: [Interval], end: Ms) -> Plan {
+fn party(guests: [Guest], flips: ToyFlips, parts: [Interval], end: Ms) -> Plan {
   var plan = plan_for(guests.map(guest => guest.reach.voice()), :open, parts, end)
   plan.sight = [0; 16]
   for at, guest in guests {
@@ -238,9 +246,9 @@ fn party(guests: Guests, flips: Flips, parts: [Interval], end: Ms) -> Plan {
   }
 
   var is_on = List.filled(guests.size, true), now = 0
-  for (who, delay) in flips {
-    place = who % guests.size
-    now += Int(delay) % 1250
+  for flip in flips {
+    place = flip.which % guests.size
+    now += Int(flip.delay) % 1250
     plan.move(now, if is_on[place] { :remove } else { :add }, u8(place))
     is_on[place] = not is_on[place]
   }
@@ -255,27 +263,25 @@ fn party(guests: Guests, flips: Flips, parts: [Interval], end: Ms) -> Plan {
 test "after any comings and goings, linked toys settle on one beat and the most parts" (
   guests: Guests,
   octaves: Octaves,
-  flips: Flips,
+  flips: ToyFlips,
   seed: u8,
 ) {
   set_time_limit(120s)
   parts = intervals_of(octaves)
-  plan = party(guests, flips, parts, 60_000)
+  plan = party(in_octaves(guests), flips, parts, 60_000)
   diaries = perform(plan, seed)
   for diary in diaries { expect_whole_phrases(diary, plan) }
   expect_settled(diaries, round(parts), 58_000)
 }
 
-test "the same goes for parts at any intervals, and each note is moved by just its part's" (
+test "with parts at any intervals, linked toys settle, and move each note by just its part's" (
   guests: Guests,
-  compasses: [Compass; 16],
   intervals: Intervals,
-  flips: Flips,
+  flips: ToyFlips,
   seed: u8,
 ) {
   set_time_limit(120s)
-  var plan = party(guests, flips, intervals, 60_000)
-  for at, edit creature in plan.creatures { creature.range = compasses[at].voice() }
+  plan = party(guests, flips, intervals, 60_000)
   diaries = perform(plan, seed)
   for diary in diaries { expect_whole_phrases(diary, plan) }
   expect_settled(diaries, round(intervals), 58_000)
@@ -287,7 +293,7 @@ test "eight toys find the one way to cover eight parts that are a semitone apart
   layout: Layout,
 ) {
   parts = List.filled_by(8, i => Interval { octave: 0, transpose: 7 - i })
-  voices = List.filled_by(8, i => Compass { from: i, to: min(i + 1, 7) }.voice())
+  voices = List.filled_by(8, i => Range { low: u8(60 + i), high: u8(67 + min(i + 1, 7)) })
   plan = plan_for(voices, layout, parts, 30_000)
   expect chord(perform(plan, seed), 28_000).map(phrase => phrase.cue.part)
     == [7, 6, 5, 4, 3, 2, 1, 0]
@@ -313,17 +319,17 @@ fn last_ending(diaries: [Diary], plan: Plan, track: Size) -> Int? {
 test "a group follows its leader into songs with other parts, and covers the most of each" (
   guests: Guests,
   octaves: [Octaves; 2],
-  flips: Flips,
+  flips: ToyFlips,
   seed: u8,
 ) {
   set_time_limit(120s)
-  voices = guests.map(guest => guest.reach.voice())
-  var plan = party(guests, flips, [unison], 135_000)
+  var plan = party(in_octaves(guests), flips, [unison], 135_000)
   songs = octaves.map(drawn => round(intervals_of(drawn), times: 8))
   plan.book = book_of(songs)
   diaries = perform(plan, seed)
   for diary in diaries { expect_whole_phrases(diary, plan) }
   expect worst_spread_ms(diaries, 60_000) <= 15
+  voices = diaries.map(diary => diary.range)
   for track, song in songs {
     end = last_ending(diaries, plan, track) else {
       expect most_parts(song, voices) == 0
@@ -466,16 +472,16 @@ fn perform_plainly(plan: Plan, seed: Int) -> List<Diary> {
 
 test "toys hear just what a plain log of the frames says that they could" (
   guests: Guests,
-  flips: Flips,
+  flips: ToyFlips,
   seed: u8,
 ) {
   set_time_limit(120s)
-  plan = party(guests, flips, [unison, octave_down, octave_up], 8000)
+  plan = party(in_octaves(guests), flips, [unison, octave_down, octave_up], 8000)
   expect perform(plan, seed) == perform_plainly(plan, seed)
 }
 
 // Generated shelves have few collisions, and seldom move a toy in the middle of a frame.
-test "the same goes for a crowd whose toys keep being snatched and put back" {
+test "toys that keep being snatched and put back hear just what a plain log says" {
   var plan = plan_for([any_note; 16], each(Layout.all), [unison; 8], 12_000)
   for turn in 0..120 {
     plan.move(4000 + 61 * turn, :remove, u8(turn * 5 % 16))
@@ -494,7 +500,7 @@ fn Plan.flip_screen(edit self, at: Ms, which: Size) {
   @moves.sort_by(move => move.at)
 }
 
-test "the same goes for a crowd whose screens flicker in the middle of frames" (
+test "while screens flicker in the middle of frames, toys hear just what a plain log says" (
   sides: [(u16, u16); 3],
   layout: Layout,
   seed: u8,
@@ -526,26 +532,26 @@ test "a screen that's always there is like having no line of sight" (seed: u8) {
   expect perform(screened, seed) == perform(apart, seed)
 }
 
-type ScreenFlips = List<(u8, u16)> where it.size <= 10
+type ScreenFlips = List<Flip> where it.size <= 10
 
 // The screens move up to eight seconds apart, so a cut may or may not last until a toy takes over.
 test "toys that are cut off finish their phrases, and every group that's left settles" (
   guests: Guests,
   octaves: Octaves,
-  flips: Flips,
+  flips: ToyFlips,
   sides: [(u16, u16); 3],
   screen_flips: ScreenFlips,
   seed: u8,
 ) {
   set_time_limit(120s)
   parts = intervals_of(octaves)
-  var plan = party(guests, flips, parts, 0), now = 0
+  var plan = party(in_octaves(guests), flips, parts, 0), now = 0
   plan.book = book_of([round(parts, times: 200)])
   plan.screens =
     [screen_of(sides[0].0, 0xffff)] + sides[1..].map(((near, far)) => screen_of(near, far))
-  for (which, delay) in screen_flips {
-    now += Int(delay) % 8000
-    plan.flip_screen(now, which % 3)
+  for flip in screen_flips {
+    now += Int(flip.delay) % 8000
+    plan.flip_screen(now, flip.which % 3)
   }
 
   // The screens are left as they are for 35 seconds, and then they all go.
