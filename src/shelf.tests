@@ -38,37 +38,70 @@ fn plan_for(voices: [Range], layout: Layout, parts: [Interval], end: Ms) -> Plan
   }
 }
 
-fn Diary.phrase_at(self, ms: Int) -> SungPhrase? {
-  @phrases.first_where(phrase => phrase.span.from <= ms < phrase.span.to)
-}
-
 fn leaders(diaries: [Diary], ms: Int) -> Int {
   diaries.count(diary => diary.reigns.any(reign => reign.from <= ms < reign.to))
 }
 
-// Returns the phrases that everyone sang together at about this time.
-fn chord(diaries: [Diary], ms: Int) -> List<SungPhrase> {
-  first = diaries.filter_map(diary => diary.phrase_at(ms)).first() else return []
-  diaries.filter_map(diary => diary.phrase_at(first.span.from + 500))
+// The phrases that toys began at one boundary, in the order of the toys.
+type Entry = List<SungPhrase>
+
+// Phrases last a second here, so a toy that's out of step is in the entry that it's nearest to.
+fn entry_near(diaries: [Diary], start: Int) -> Entry {
+  diaries.filter_map(diary => {
+    next = diary.phrases.partition_point(phrase => phrase.span.from <= start - 500)
+    phrase = try diary.phrases.get(next)
+    if phrase.span.from <= start + 500 { phrase } else { none }
+  })
 }
 
-fn spread_ms(chord: [SungPhrase]) -> Int {
-  starts = chord.map(phrase => phrase.span.from)
+// Returns the entry that's being sung at this time, which is empty if nobody is singing.
+fn entry_at(diaries: [Diary], ms: Int) -> Entry {
+  sung = diaries.filter_map(diary => {
+    diary.phrases.first_where(phrase => phrase.span.from <= ms < phrase.span.to)
+  })
+
+  first = sung.first() else return []
+  entry_near(diaries, first.span.from)
+}
+
+// Returns every entry that any toy made from this time on.
+fn entries(diaries: [Diary], from: Ms) -> List<Entry> {
+  starts = diaries.flat_map(diary => diary.phrases.map(phrase => phrase.span.from))
+  var found =
+    starts.filter(start => start >= from).sorted().map(start => entry_near(diaries, start))
+  found.dedup()
+  found
+}
+
+// How far apart the toys came in.
+fn spread_ms(entry: Entry) -> Int {
+  starts = entry.map(phrase => phrase.span.from)
   (starts.max() else 0) - (starts.min() else 0)
 }
 
-// Whether each part is as many phrases behind the first as it should be.
-fn is_in_canon(chord: [SungPhrase]) -> Bool {
-  Set.of(chord.map(phrase => (phrase.cue.phrase + phrase.cue.part) % 3)).size == 1
+// Whether toys came in together, with each part as many phrases behind the first as in `round`.
+fn is_in_step(entry: Entry, within_ms: Int) -> Bool {
+  spread_ms(entry) <= within_ms
+    and Set.of(entry.map(phrase => (phrase.cue.phrase + phrase.cue.part) % 3)).size == 1
 }
 
-fn parts_in(chord: [SungPhrase]) -> Int { Set.of(chord.map(phrase => phrase.cue.part)).size }
+fn parts_in(entry: Entry) -> Int { Set.of(entry.map(phrase => phrase.cue.part)).size }
+
+// Checks that these toys have one leader, one beat and as many parts as they can cover.
+fn expect_settled(diaries: [Diary], song: Song, ms: Int) {
+  voices = diaries.map(diary => diary.range)
+  sung = entry_at(diaries, ms)
+  expect leaders(diaries, ms) == 1
+  expect parts_in(sung) == most_parts(song, voices)
+  expect sung.size == voices.count(voice => most_parts(song, [voice]) == 1)
+  expect sung.is_empty() or is_in_step(sung, 15)
+}
 
 test "four toys elect a leader, and sing a round in four parts" (seed: u8, layout: Layout) {
   diaries = perform(plan_for([any_note; 4], layout, [unison; 4], 20_000), seed)
-  sung = chord(diaries, 18_000)
+  sung = entry_at(diaries, 18_000)
   expect leaders(diaries, 18_000) == 1
-  expect parts_in(sung) == 4 and is_in_canon(sung) and spread_ms(sung) <= 8
+  expect parts_in(sung) == 4 and is_in_step(sung, 8)
 }
 
 // In `round`, each part is a phrase behind the one before.
@@ -103,7 +136,7 @@ test "twins with the same clock find each other" {
   var plan = plan_for([any_note; 2], :open, [unison, unison], 20_000)
   for edit creature in plan.creatures { creature.clock = 0 }
   diaries = perform(plan, each(31_038, 96_984))
-  expect leaders(diaries, 18_000) == 1 and parts_in(chord(diaries, 18_000)) == 2
+  expect leaders(diaries, 18_000) == 1 and parts_in(entry_at(diaries, 18_000)) == 2
 }
 
 test "a clock that the plan leaves out is up to half a percent fast or slow" {
@@ -137,7 +170,7 @@ test "when the leader goes, the others miss nothing, and elect another" (
   }
 
   if layout == :open {
-    expect leaders(diaries, 29_000) == 1 and parts_in(chord(diaries, 28_000)) == 3
+    expect leaders(diaries, 29_000) == 1 and parts_in(entry_at(diaries, 28_000)) == 3
   }
 }
 
@@ -147,10 +180,10 @@ test "a newcomer joins at the next boundary, on the part that's free" (seed: u8,
   added = 10_000 + Int(extra_ms) % 1000
   plan.move(added, :add, 0)
   diaries = perform(plan, seed)
-  entry = diaries[0].phrases[0].span.from
-  sung = chord(diaries, entry + 500)
-  expect entry < added + 2000 and diaries[0].reigns.is_empty()
-  expect parts_in(sung) == 3 and is_in_canon(sung) and spread_ms(sung) <= grace_ms + 8
+  start = diaries[0].phrases[0].span.from
+  sung = entry_near(diaries, start)
+  expect start < added + 2000 and diaries[0].reigns.is_empty()
+  expect parts_in(sung) == 3 and is_in_step(sung, grace_ms + 8)
 }
 
 test "two groups merge when a toy is put between them" (seed: u8) {
@@ -160,9 +193,9 @@ test "two groups merge when a toy is put between them" (seed: u8) {
   plan.move(4500, :add, 4)
   plan.move(20_000, :add, 2)
   diaries = perform(plan, seed)
-  expect leaders(diaries, 19_000) == 2 and not is_in_step(chord(diaries, 19_000), 8)
-  expect leaders(diaries, 33_000) == 1 and is_in_step(chord(diaries, 33_000), 8)
-  expect parts_in(chord(diaries, 33_000)) == 4
+  expect leaders(diaries, 19_000) == 2 and not is_in_step(entry_at(diaries, 19_000), 8)
+  expect leaders(diaries, 33_000) == 1 and is_in_step(entry_at(diaries, 33_000), 8)
+  expect parts_in(entry_at(diaries, 33_000)) == 4
   for diary in diaries { expect_whole_phrases(diary, plan) }
 }
 
@@ -175,10 +208,6 @@ test "when two leaders meet, the deeper voice wins, or else the first" (seed: u8
   diaries = perform(plan, seed)
   expect leaders(diaries, 4999) == 2
   expect leaders(diaries, 9000) == 1 and leaders(diaries[winner..=winner], 9000) == 1
-}
-
-fn is_in_step(chord: [SungPhrase], within_ms: Int) -> Bool {
-  is_in_canon(chord) and spread_ms(chord) <= within_ms
 }
 
 test "toys that are out of sight make no difference" (seed: u8, layout: Layout) {
@@ -295,18 +324,8 @@ test "eight toys find the one way to cover eight parts that are a semitone apart
   parts = List.filled_by(8, i => Interval { octave: 0, transpose: 7 - i })
   voices = List.filled_by(8, i => Range { low: u8(60 + i), high: u8(67 + min(i + 1, 7)) })
   plan = plan_for(voices, layout, parts, 30_000)
-  expect chord(perform(plan, seed), 28_000).map(phrase => phrase.cue.part)
+  expect entry_at(perform(plan, seed), 28_000).map(phrase => phrase.cue.part)
     == [7, 6, 5, 4, 3, 2, 1, 0]
-}
-
-// Checks that these toys have one leader, one beat and as many parts as they can cover.
-fn expect_settled(diaries: [Diary], song: Song, ms: Int) {
-  voices = diaries.map(diary => diary.range)
-  sung = chord(diaries, ms)
-  expect leaders(diaries, ms) == 1
-  expect parts_in(sung) == most_parts(song, voices)
-  expect sung.size == voices.count(voice => most_parts(song, [voice]) == 1)
-  expect sung.is_empty() or is_in_step(sung, 15)
 }
 
 // Returns when the last whole singing of a song ended, if anyone sang it.
@@ -328,20 +347,17 @@ test "a group follows its leader into songs with other parts, and covers the mos
   plan.book = book_of(songs)
   diaries = perform(plan, seed)
   for diary in diaries { expect_whole_phrases(diary, plan) }
-  expect worst_spread_ms(diaries, 60_000) <= 15
-  voices = diaries.map(diary => diary.range)
+  expect entries(diaries, 60_000).all(entry => spread_ms(entry) <= 15)
   for track, song in songs {
     end = last_ending(diaries, plan, track) else {
-      expect most_parts(song, voices) == 0
+      expect most_parts(song, diaries.map(diary => diary.range)) == 0
       continue
     }
 
     // Every part has come in by then, and none has finished.
-    sung = chord(diaries, end - 8500)
-    expect leaders(diaries, end) == 1 and is_in_step(sung, 15)
-    expect sung.all(phrase => phrase.cue.track == track)
-    expect parts_in(sung) == most_parts(song, voices)
-    expect sung.size == voices.count(voice => most_parts(song, [voice]) == 1)
+    expect_settled(diaries, song, end - 8500)
+    expect entry_at(diaries, end - 8500).all(phrase => phrase.cue.track == track)
+    expect leaders(diaries, end) == 1
   }
 }
 
@@ -378,33 +394,25 @@ fn sixteen_toys(layout: Layout) -> Plan {
 test "sixteen toys keep their leader, their beat and their parts for four minutes" {
   set_time_limit(120s)
   diaries = perform(sixteen_toys(each(Layout.all)), 1)
-  settled = chord(diaries, 40_000).map(phrase => phrase.cue.part)
+  settled = entry_at(diaries, 40_000).map(phrase => phrase.cue.part)
   expect Set.of(settled).size == 8
   for ms in 40_000..278_000 by 900 {
-    sung = chord(diaries, ms)
+    sung = entry_at(diaries, ms)
     expect leaders(diaries, ms) == 1
     expect sung.is_empty()
       or (is_in_step(sung, 15) and sung.map(phrase => phrase.cue.part) == settled)
   }
 }
 
-// Returns the phrases that were begun together, for each entry of the first toy's from this time
-// on.
-fn entries(diaries: [Diary], from: Ms) -> List<List<SungPhrase>> {
-  diaries[0].phrases.filter(first => first.span.from >= from).map(first => {
-    diaries.filter_map(diary => {
-      diary.phrases.first_where(phrase => (phrase.span.from - first.span.from).abs() < 500)
-    })
-  })
-}
-
 test "a row of sixteen comes in within 15 ms at every entry, for each of a hundred seeds" {
   set_time_limit(120s)
-  sung = entries(perform(sixteen_toys(:row), each(1..=100)), 40_000)
+  diaries = perform(sixteen_toys(:row), each(1..=100))
+  sung = entries(diaries, 40_000)
   expect sung.all(entry => is_in_step(entry, 15))
 
   // Nobody sits out, though the end can come in the middle of the last entry.
-  expect sung.size >= 237 and sung[..sung.size - 1].all(entry => entry.size == 16)
+  expect diaries[0].phrases.count(phrase => phrase.span.from >= 40_000) >= 237
+  expect sung[..sung.size - 1].all(entry => entry.size == 16)
 }
 
 test "a slow toy keeps up, even in a song of the shortest notes" {
@@ -678,17 +686,5 @@ test "with two songs in eight parts, no settled toy comes in late" {
 
   for toy in 1..=8 { file += "toy T{toy} C2-C7 clock 0%\n" }
   diaries = perform(script.parse(file + "end 2:00"), 102)
-  expect worst_spread_ms(diaries, 40_000) <= 15
-}
-
-// Returns how far apart any toys came in at one boundary, from this time on.
-fn worst_spread_ms(diaries: [Diary], from: Ms) -> Int {
-  starts = diaries.flat_map(diary => diary.phrases.map(phrase => phrase.span.from)).sorted()
-  var worst = 0, first = 0
-  for start in starts {
-    if start - first > 125 { first = start }
-    if first >= from { worst = max(worst, start - first) }
-  }
-
-  worst
+  expect entries(diaries, 40_000).all(entry => spread_ms(entry) <= 15)
 }
