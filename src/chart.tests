@@ -16,12 +16,10 @@ const duet = """
   end 70
   """
 
-fn draw(text: Str) -> (Text, List<Diary>) {
-  plan = script.parse(text) catch e { panic("{e.message}") }
-  diaries = shelf.perform(plan, 1)
+fn draw(plan: Plan) -> Text {
   var svg = List<u8>()
-  Chart.new(plan, diaries).write(bytes => svg.extend(bytes))
-  (svg.utf8_lossy(), diaries)
+  Chart.new(plan, shelf.perform(plan, 1)).write(bytes => svg.extend(bytes))
+  svg.utf8_lossy()
 }
 
 // A span that crosses from one row to the next is drawn in both.
@@ -30,8 +28,9 @@ fn pieces(spans: [Span]) -> Int {
 }
 
 test "every phrase and note is drawn, in its part's color" {
-  (svg, diaries) = draw(duet)
-  for part, diary in diaries {
+  plan = script.parse(duet)
+  svg = draw(plan)
+  for part, diary in shelf.perform(plan, 1) {
     (pale, dark) = part_colors[part]
     in_legend = Int(part == 0)
     expect diary.phrases.size > 60
@@ -41,13 +40,13 @@ test "every phrase and note is drawn, in its part's color" {
 }
 
 test "each row names the toys and their parts, safely" {
-  (svg, _) = draw(duet)
+  svg = draw(script.parse(duet))
   expect svg.count(">&lt;Pip&gt;<") == 2
   expect svg.count(">low · Tom &amp; &lt;Jerry&gt;<") == 2
 }
 
 test "a show of any length can be drawn" (end: u16) {
-  (svg, _) = draw(duet.replace("end 70", "end {end / 500}.{end % 10}"))
+  svg = draw(script.parse(duet.replace("end 70", "end {end / 500}.{end % 10}")))
   expect svg.ends_with("</svg>\n") and svg.contains(">Bo<") and not svg.contains("='-")
 }
 
@@ -77,19 +76,13 @@ test "a transposed part's notes are drawn just where the written ones would be" 
   written = plan.book.tracks[0].song
   song = Song.new("S", written.phrases, [Part { ..written.parts[0], transpose }], written.times)
   moved = Plan { ..plan, book: book_of([song]) }
-  expect bars(svg_of(plan), part_colors[0].1).size == 6
-  expect svg_of(moved) == svg_of(plan)
-}
-
-fn svg_of(plan: Plan) -> Text {
-  var svg = List<u8>()
-  Chart.new(plan, shelf.perform(plan, 1)).write(bytes => svg.extend(bytes))
-  svg.utf8_lossy()
+  expect bars(draw(plan), part_colors[0].1).size == 6
+  expect draw(moved) == draw(plan)
 }
 
 test "a screen has a lane below the toys, and marks those that it parts" {
   moves = "at 10 add <Hand>\nat 20 remove <Hand>\nat 50 add <Hand>\nat 65 remove Bo"
-  (svg, _) = draw("{duet}\nscreen <Hand> Bo\n{moves}")
+  svg = draw(script.parse("{duet}\nscreen <Hand> Bo\n{moves}"))
   expect svg.count(">&lt;Hand&gt;<") == 2 and svg.count(">a screen hides another toy<") == 1
   expect bars(svg, on_shelf) == [
     bar_at(0, 0, 0, 60),
@@ -111,7 +104,7 @@ test "a screen has a lane below the toys, and marks those that it parts" {
 }
 
 test "without screens, the chart says nothing of them" {
-  (svg, _) = draw(duet)
+  svg = draw(script.parse(duet))
   expect not svg.contains("screen") and not svg.contains(screened)
 }
 

@@ -39,9 +39,7 @@ test "it prints who sang what" with scenarios {
 
     No toy has the range for Steps, sky.
     """
-  with_tool(() => {
-    expect run_command("duet") == CommandResult { stdout: expected + "\n" }
-  })
+  expect_report(duet, "", expected)
 }
 
 // A toy's number shifts its gaps, so one of these has a number other than 0.
@@ -92,17 +90,13 @@ const strays: List<(Int, Text, Text)> = [
 
 test "a stray or repeated setting is refused, and nothing is written" with scenarios {
   (line, keyword, body) = strays[each(0..strays.size)]
-  with_tool(() => {
-    write_file("a.shelf", "song Slow\n{body}\ntoy Moss G3-C5 clock 0%\nend 14\n")
-    ran = run_command("a.shelf --sound a.wav --chart a.svg")
-    expect ran.exit_code == 1 and ran.stdout == ""
-    expect ran.stderr.starts_with("shelf: a.shelf:{line}: ") and ran.stderr.contains("`{keyword}`")
-    expect read_file_bytes("a.wav") is none and read_file("a.svg") is none
-  })
+  file = "song Slow\n{body}\ntoy Moss G3-C5 clock 0%\nend 14"
+  reason = expect_refusal(file, line)
+  expect reason.contains("`{keyword}`")
 }
 
 test "each song has its own settings, in any order before its phrases" with scenarios {
-  solo = """
+  file = """
     song Slow
       tempo 60
       times 1
@@ -124,10 +118,7 @@ test "each song has its own settings, in any order before its phrases" with scen
       0:10.4 to 0:11.4  Quick, one: 1 phrase from no. 1
       messages: 44 sent, 0 received, 0 lost to collisions
     """
-  with_tool(() => {
-    write_file("solo", solo)
-    expect run_command("solo") == CommandResult { stdout: expected + "\n" }
-  })
+  expect_report(file, "", expected)
 }
 
 test "it writes the sound" with scenarios {
@@ -210,21 +201,34 @@ const round = """
     part high octave +1
   """
 
-// Runs a file that has this below `round`.
-fn expect_report(rest: Str, options: Str, expected: Str) {
-  expect_output("{round}\n{rest}", options, expected)
-}
-
-fn expect_output(file: Str, options: Str, expected: Str) {
+// Checks that a file runs, and that this is the whole of its report.
+fn expect_report(file: Str, options: Str, expected: Str) {
   with_tool(() => {
     write_file("a.shelf", "{file}\n")
     expect run_command("a.shelf {options}") == CommandResult { stdout: expected + "\n" }
   })
 }
 
+// Checks that a file is refused at this line, and that nothing is written. Returns the reason.
+fn expect_refusal(file: Str, line: Int) -> Text {
+  options = each("", "--sound a.wav --chart a.svg")
+  var reason = ""
+  with_tool(() => {
+    write_file("a.shelf", "{file}\n")
+    ran = run_command("a.shelf {options}")
+    expect ran.exit_code == 1 and ran.stdout == ""
+    expect read_file_bytes("a.wav") is none and read_file("a.svg") is none
+    expect ran.stderr.starts_with("shelf: a.shelf:{line}: ")
+    reason = ran.stderr.trim_prefix("shelf: a.shelf:{line}: ")
+  })
+
+  reason
+}
+
 test "a screen that's there for a millisecond hides a message, and each stay is reported"
     with scenarios {
-  rest = """
+  file = """
+    {round}
       part deep after 0 octave -1
     toy Bruno E2-C4 clock 0%
     toy Moss G3-C5 clock 0%
@@ -272,7 +276,7 @@ test "a screen that's there for a millisecond hides a message, and each stay is 
       0:16.5 to 0:16.5  on the shelf
       0:26.9 to 0:26.9  on the shelf
     """
-  expect_report(rest, "", expected)
+  expect_report(file, "", expected)
 }
 
 test "a mistake with a screen is refused, with its line's number" with scenarios {
@@ -281,16 +285,13 @@ test "a mistake with a screen is refused, with its line's number" with scenarios
     "screen Bruno Pip\ntoy Bruno E2-C4 clock 0%",
     "screen Hand Pip\nat 20 remove Hand\nat 10 remove Moss Hand",
   )
-  with_tool(() => {
-    toys = "toy Moss G3-C5 clock 0%\ntoy Pip G4-C6 clock 0%"
-    write_file("a.shelf", "{round}\n{toys}\n{rest}\nend 30\n")
-    ran = run_command("a.shelf")
-    expect ran.exit_code == 1 and ran.stdout == "" and ran.stderr.starts_with("shelf: a.shelf:10: ")
-  })
+  toys = "toy Moss G3-C5 clock 0%\ntoy Pip G4-C6 clock 0%"
+  _ = expect_refusal("{round}\n{toys}\n{rest}\nend 30", line: 10)
 }
 
 test "a hand splits a duet into two groups, which join again" with scenarios {
-  rest = """
+  file = """
+    {round}
     toy Moss G3-C5 clock 0%
     toy Pip G4-C6 clock 0%
     screen Hand Pip
@@ -320,11 +321,12 @@ test "a hand splits a duet into two groups, which join again" with scenarios {
       0:10.0 to 0:25.0  Pip: led by Pip from 0:17.0
       0:25.0 to 0:30.0  Moss, Pip: led by Moss from 0:25.0
     """
-  expect_report(rest, "--groups", expected)
+  expect_report(file, "--groups", expected)
 }
 
 test "screens that overlap keep toys apart until the last has gone" with scenarios {
-  rest = """
+  file = """
+    {round}
     toy Moss G3-C5 clock 0%
     screen Box Moss
     toy Pip G4-C6 clock 0%
@@ -362,11 +364,12 @@ test "screens that overlap keep toys apart until the last has gone" with scenari
       0:00.0 to 0:17.3  Pip: led by Pip from 0:02.9
       0:17.3 to 0:30.0  Moss, Pip: led by Moss from 0:17.3
     """
-  expect_report(rest, "--groups", expected)
+  expect_report(file, "--groups", expected)
 }
 
 test "a toy links those on either side of a screen, and the groups come last" with scenarios {
-  rest = """
+  file = """
+    {round}
       part deep after 0 octave -1
       part squeak octave +3
     toy Pip G4-C6 clock +1%
@@ -415,11 +418,12 @@ test "a toy links those on either side of a screen, and the groups come last" wi
       0:26.0 to 0:33.0  Pip, Moss: led by Pip from 0:26.0
       0:33.0 to 0:40.0  Pip, Moss, Bruno: led by Bruno from 0:33.0
     """
-  expect_report(rest, "--groups", expected)
+  expect_report(file, "--groups", expected)
 }
 
 test "groups are reported without screens, even those that last a millisecond" with scenarios {
-  rest = """
+  file = """
+    {round}
       part deep after 0 octave -1
     toy Bruno E2-C4 clock 0%
     toy Moss G3-C5 clock 0%
@@ -467,7 +471,7 @@ test "groups are reported without screens, even those that last a millisecond" w
       0:10.0 to 0:17.0  Bruno, Moss, Pip: led by Bruno from 0:10.4
       0:17.0 to 0:20.0  Moss, Pip: no leader
     """
-  expect_report(rest, "--groups", expected)
+  expect_report(file, "--groups", expected)
 }
 
 test "an empty shelf has no groups" with scenarios {
@@ -486,12 +490,9 @@ const canon = """
   """
 
 test "a misspelled `screen` is told the right word, in a file with no other" with scenarios {
-  with_tool(() => {
-    write_file("a.shelf", "{canon}\npart lead\ntoy Moss C3-C6 clock 0%\nscren Hand Moss\nend 10\n")
-    ran = run_command("a.shelf")
-    expect ran.exit_code == 1 and ran.stdout == ""
-    expect ran.stderr.starts_with("shelf: a.shelf:8: ") and ran.stderr.contains("screen")
-  })
+  file = "{canon}\npart lead\ntoy Moss C3-C6 clock 0%\nscren Hand Moss\nend 10"
+  reason = expect_refusal(file, line: 8)
+  expect reason.contains("screen")
 }
 
 test "a canon at the fourth and the fifth goes to the toys that can reach it" with scenarios {
@@ -523,7 +524,7 @@ test "a canon at the fourth and the fifth goes to the toys that can reach it" wi
       0:08.3 to 0:12.3  Canon, third: 2 phrases from no. 1
       messages: 50 sent, 99 received, 4 lost to collisions
     """
-  expect_output(file, "", expected)
+  expect_report(file, "", expected)
 }
 
 test "a toy that's a semitone short of a transposed part doesn't take it" with scenarios {
@@ -555,7 +556,7 @@ test "a toy that's a semitone short of a transposed part doesn't take it" with s
       0:00.0 to 0:10.0  on the shelf
       messages: 31 sent, 88 received, 5 lost to collisions
     """
-  expect_output(file, "", expected)
+  expect_report(file, "", expected)
 }
 
 test "`transpose` adds to `octave`, in any order" with scenarios {
@@ -594,7 +595,7 @@ test "`transpose` adds to `octave`, in any order" with scenarios {
     Groups
       0:00.0 to 0:14.0  Moss, Pip, Bruno: led by Bruno from 0:02.3
     """
-  expect_output(file, "--groups", expected)
+  expect_report(file, "--groups", expected)
 }
 
 test "a part that's moved below C0 or above B8 is reported, and isn't a mistake" with scenarios {
@@ -623,7 +624,7 @@ test "a part that's moved below C0 or above B8 is reported, and isn't a mistake"
     No toy has the range for Top, over.
     No toy has the range for Bottom, under.
     """
-  expect_output(file, "", expected)
+  expect_report(file, "", expected)
 }
 
 test "a bad or repeated `transpose` is refused, with its line's number" with scenarios {
@@ -633,12 +634,7 @@ test "a bad or repeated `transpose` is refused, with its line's number" with sce
     (6, "part lead transpose 7 after 0 transpose 7"),
   )
 
-  with_tool(() => {
-    write_file("a.shelf", "{canon}\n{parts}\ntoy Moss C3-C6 clock 0%\nend 10\n")
-    ran = run_command("a.shelf")
-    expect ran.exit_code == 1 and ran.stdout == ""
-    expect ran.stderr.starts_with("shelf: a.shelf:{line}: ")
-  })
+  _ = expect_refusal("{canon}\n{parts}\ntoy Moss C3-C6 clock 0%\nend 10", line)
 }
 
 // Returns the report, the sound and the chart of a solo.
@@ -678,7 +674,7 @@ test "a toy that leads from the start keeps the tempo of its own clock" with sce
       0:04.3 to 8:19.4  Round, all: 500 phrases from no. 1
       messages: 2014 sent, 0 received, 0 lost to collisions
     """
-  expect_output(file, "", expected)
+  expect_report(file, "", expected)
 }
 
 test "toys with perfect clocks keep the written tempo through takeovers" with scenarios {
@@ -718,7 +714,7 @@ test "toys with perfect clocks keep the written tempo through takeovers" with sc
       0:35.0 to 0:50.0  Moss, Pip: led by Pip from 0:35.0
       0:50.0 to 5:05.0  Moss: led by Moss from 0:56.8
     """
-  expect_output(file, "--groups --chart /dev/null", expected)
+  expect_report(file, "--groups --chart /dev/null", expected)
 }
 
 test "a title keeps its number, up to a comment" with scenarios {
@@ -742,7 +738,7 @@ test "a title keeps its number, up to a comment" with scenarios {
       0:08.4 to 0:10.4  Symphony #9, all: 1 phrase from no. 1
       messages: 36 sent, 0 received, 0 lost to collisions
     """
-  expect_output(file, "", expected)
+  expect_report(file, "", expected)
 }
 
 test "a title can start with a number, and have several" with scenarios {
@@ -763,7 +759,7 @@ test "a title can start with a number, and have several" with scenarios {
 
     No toy has the range for #9 Dream in F# #2b, high.
     """
-  expect_output(file, "", expected)
+  expect_report(file, "", expected)
 }
 
 test "any other word that starts with `#` begins a comment" with scenarios {
@@ -788,13 +784,11 @@ test "any other word that starts with `#` begins a comment" with scenarios {
       0:07.4 to 0:08.4  Catch, all: 1 phrase from no. 1
       messages: 29 sent, 0 received, 0 lost to collisions
     """
-  expect_output(file, "", expected)
+  expect_report(file, "", expected)
 }
 
 test "a song whose title is only a comment is refused" with scenarios {
-  with_tool(() => {
-    write_file("a.shelf", "song # 5\n  phrase C4 D4\n  part all\ntoy Moss C4-C5 clock 0%\nend 8\n")
-    expect run_command("a.shelf")
-      == CommandResult { exit_code: 1, stderr: "shelf: a.shelf:1: the song needs a title\n" }
-  })
+  file = "song # 5\n  phrase C4 D4\n  part all\ntoy Moss C4-C5 clock 0%\nend 8"
+  reason = expect_refusal(file, line: 1)
+  expect reason == "the song needs a title\n"
 }
