@@ -42,6 +42,13 @@ cmp piped.svg nursery.svg
 expect_exit 2 "$PROGRAM" "$examples/nursery.shelf" --chart out
 expect_text err '--chart is the standard output'
 
+# Any other clash is reported before that one.
+cp "$examples/nursery.shelf" copy.shelf
+expect_exit 2 "$PROGRAM" copy.shelf --chart copy.shelf --sound out
+expect_text err '--chart is the shelf file'
+expect_exit 2 "$PROGRAM" copy.shelf --chart out --sound out
+expect_text err '--chart and --sound are one file'
+
 expect_exit 2 "$PROGRAM" missing
 expect_text err 'no such file or folder'
 

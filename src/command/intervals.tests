@@ -135,6 +135,43 @@ test "a part that's moved below C0 or above B8 is reported, and isn't a mistake"
   expect_report(file, "", expected)
 }
 
+test "with too few toys, the parts that sound lowest are sung" with scenarios {
+  file = """
+    song Canon
+      times 2
+      phrase C4 D4 E4 C4
+      phrase E4 F4 G4:2
+      part lead
+      part second after 1 transpose -5
+      part third transpose +7 octave -1
+    toy Moss C3-C6 clock 0%
+    toy Pip C3-C6 clock +0.4%
+    toy Rumble C1-C2 clock -0.4%
+    at 3 add Moss Pip
+    end 35
+    """
+  expected = """
+    Moss (C3-C6, clock +0.00%)
+      0:03.0 to 0:35.0  on the shelf
+      0:06.3 to 0:14.3  Canon, second: 4 phrases from no. 1
+      0:20.3 to 0:28.4  Canon, second: 4 phrases from no. 1
+      0:34.4 to 0:35.0  Canon, second: 1 phrase from no. 1, cut off
+      messages: 133 sent, 231 received, 16 lost to collisions
+
+    Pip (C3-C6, clock +0.40%)
+      0:03.0 to 0:35.0  on the shelf
+      0:08.3 to 0:16.3  Canon, third: 4 phrases from no. 1
+      0:22.3 to 0:30.4  Canon, third: 4 phrases from no. 1
+      messages: 121 sent, 244 received, 15 lost to collisions
+
+    Rumble (C1-C2, clock -0.40%)
+      0:00.0 to 0:35.0  on the shelf
+      0:02.3 to 0:35.0  leads
+      messages: 129 sent, 241 received, 13 lost to collisions
+    """
+  expect_report(file, "", expected)
+}
+
 // Returns the report, the sound and the chart of a solo.
 fn outputs_of(notes: Str, options: Str) -> (Text, List<u8>, Text) {
   write_file("solo", "song S\nphrase {notes}\npart p {options}\ntoy A C2-C7\nend 7")

@@ -32,6 +32,26 @@ test "an output can't overwrite the shelf file, or the other output" with scenar
   })
 }
 
+test "the first fault is the one that's reported, and then no file is written" with scenarios {
+  (note, options, exit_code, message) = each(
+    ("H4", "--chart a.shelf", 1, "a.shelf:2: `H4` isn't a note"),
+    ("D4", "--chart a.shelf --sound ./a.shelf", 2, "--sound is the shelf file"),
+    ("D4", "--chart a.shelf --sound a.wav", 2, "--chart is the shelf file"),
+    ("D4", "--chart out --sound ./out", 2, "--chart and --sound are one file"),
+    ("D4", "--chart nowhere/a.svg --sound a.wav", 3, "\"nowhere/a.svg\": "),
+  )
+
+  file = "song Round\n  phrase C4 {note}\n  part all\ntoy Moss C4-C5 clock 0%\nend 8\n"
+  with_tool(() => {
+    write_file("a.shelf", file)
+    before = io.list_names(".")
+    ran = run_command("a.shelf {options}")
+    expect ran.exit_code == exit_code and ran.stdout == ""
+    expect ran.stderr.starts_with("shelf: {message}")
+    expect io.list_names(".") == before and read_file("a.shelf") == file
+  })
+}
+
 test "the sound can't overwrite a new chart through a link" with scenarios {
   with_tool(() => {
     file_details.make_symlink("out", "latest")

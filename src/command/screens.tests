@@ -134,6 +134,50 @@ test "screens that overlap keep toys apart until the last has gone" with scenari
   expect_report(file, "--groups", expected)
 }
 
+test "a screen can be called `from`, and what's added at the very end has no row" with scenarios {
+  file = """
+    song Round
+      times 10
+      phrase C4 D4
+      part all
+    toy Pip C4-C6 clock 0%
+    toy Moss C4-C5 clock 0%
+    toy Late C4-C4 clock 0%
+    screen from Pip from Moss
+    screen Last Moss
+    at 6 remove from
+    at 14 add Late Last
+    end 14
+    """
+  expected = """
+    Pip (C4-C6, clock +0.00%)
+      0:00.0 to 0:14.0  on the shelf
+      0:02.1 to 0:06.0  leads
+      0:04.1 to 0:14.0  Round, all: 10 phrases from no. 1, cut off
+      messages: 47 sent, 33 received, 2 lost to collisions
+
+    Moss (C4-C5, clock +0.00%)
+      0:00.0 to 0:14.0  on the shelf
+      0:02.1 to 0:14.0  leads
+      0:04.1 to 0:14.0  Round, all: 10 phrases from no. 1, cut off
+      messages: 49 sent, 30 received, 2 lost to collisions
+
+    Late (C4-C4, clock +0.00%)
+      messages: 0 sent, 0 received, 0 lost to collisions
+
+    from (screen)
+      0:00.0 to 0:06.0  on the shelf
+
+    Last (screen)
+
+    Groups
+      0:00.0 to 0:06.0  Pip: led by Pip from 0:02.1
+      0:00.0 to 0:06.0  Moss: led by Moss from 0:02.1
+      0:06.0 to 0:14.0  Pip, Moss: led by Moss from 0:06.0
+    """
+  expect_report(file, "--groups --seed 2", expected)
+}
+
 test "a toy links those on either side of a screen, and the groups come last" with scenarios {
   file = """
     {round}
@@ -239,6 +283,45 @@ test "groups are reported without screens, even those that last a millisecond" w
       0:17.0 to 0:20.0  Moss, Pip: no leader
     """
   expect_report(file, "--groups", expected)
+}
+
+test "a group has no leader while its leader is away, and has it again once it's back"
+    with scenarios {
+  file = """
+    song Round
+      times 20
+      phrase C4 D4 | E4:1/3 r:1/3 F#4:1/3 Bb3
+      part one
+      part two
+    toy Moss G3-C6 clock +1%
+    toy Pip G3-C5 clock -1%
+    at 4 add Pip
+    at 0:15 remove Moss
+    at 0:00:17.5 add Moss
+    end 0:30
+    """
+  expected = """
+    Moss (G3-C6, clock +1.00%)
+      0:00.0 to 0:15.0  on the shelf
+      0:02.4 to 0:15.0  leads
+      0:04.4 to 0:15.0  Round, one: 6 phrases from no. 1, cut off
+      0:17.5 to 0:30.0  on the shelf
+      0:17.5 to 0:30.0  leads
+      0:18.3 to 0:30.0  Round, one: 6 phrases from no. 1, cut off
+      messages: 98 sent, 89 received, 2 lost to collisions
+
+    Pip (G3-C5, clock -1.00%)
+      0:04.0 to 0:30.0  on the shelf
+      0:06.4 to 0:30.0  Round, two: 12 phrases from no. 1, cut off
+      messages: 101 sent, 90 received, 2 lost to collisions
+
+    Groups
+      0:00.0 to 0:04.0  Moss: led by Moss from 0:02.4
+      0:04.0 to 0:15.0  Moss, Pip: led by Moss from 0:04.0
+      0:15.0 to 0:17.5  Pip: no leader
+      0:17.5 to 0:30.0  Moss, Pip: led by Moss from 0:17.5
+    """
+  expect_report(file, "--groups --seed 3", expected)
 }
 
 test "an empty shelf has no groups" with scenarios {

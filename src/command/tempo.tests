@@ -74,3 +74,40 @@ test "toys with perfect clocks keep the written tempo through takeovers" with sc
     """
   expect_report(file, "--groups --chart /dev/null", expected)
 }
+
+test "a newcomer that wins the lead before it has learned the tempo steps toward its clock"
+    with scenarios {
+  file = """
+    song Round
+      times 100
+      phrase C4 D4
+      part all
+    toy New C4-C5 clock -1%
+    toy Old C4-C6 clock +1%
+    toy Moss C4-C7 clock +1%
+    at 5 add Moss
+    at 30 add New
+    at 30.5 remove Old
+    end 1:46
+    """
+  expected = """
+    New (C4-C5, clock -1.00%)
+      0:30.0 to 1:46.0  on the shelf
+      0:30.6 to 1:45.3  Round, all: 74 phrases from no. 1
+      0:37.5 to 1:46.0  leads
+      messages: 303 sent, 298 received, 12 lost to collisions
+
+    Old (C4-C6, clock +1.00%)
+      0:00.0 to 0:30.5  on the shelf
+      0:02.8 to 0:30.5  leads
+      0:04.8 to 0:30.5  Round, all: 26 phrases from no. 1, cut off
+      messages: 108 sent, 97 received, 3 lost to collisions
+
+    Moss (C4-C7, clock +1.00%)
+      0:05.0 to 1:46.0  on the shelf
+      0:05.8 to 1:45.3  Round, all: 99 phrases from no. 1
+      0:37.5 to 0:37.8  leads
+      messages: 405 sent, 386 received, 15 lost to collisions
+    """
+  expect_report(file, "", expected)
+}
