@@ -1,3 +1,6 @@
+import ./beat { max_toys }
+import ./sight { link }
+
 fn frame_of(ms: Int) -> Frame { Frame { bytes: [0; 12], size: u8(2 * ms) } }
 
 // Toys 0, 1 and 2 stand in a row, so only the middle one sees both of the others. Screen 0 can go
@@ -14,8 +17,8 @@ fn row() -> Air {
 }
 
 // Returns the sender and the receivers of each frame that ends.
-fn Air.run(edit self, ms: Int) -> List<(ToyId, Toys)> {
-  var ended = List<(ToyId, Toys)>()
+fn Air.run(edit self, ms: Int) -> List<(ToyIndex, Toys)> {
+  var ended = List<(ToyIndex, Toys)>()
   for _ in 0..ms { ended += @tick().map(flash => (flash.sender, flash.clear)) }
   ended
 }
@@ -83,7 +86,7 @@ test "only how a screen stands once a millisecond's moves are over counts" {
 // The two frames overlap only in millisecond 2.
 test "light spoils another frame only while it's visible" {
   visible_ms = each(0..5)
-  var air = row(), ended = List<(ToyId, Toys)>()
+  var air = row(), ended = List<(ToyIndex, Toys)>()
   air.send(0, frame_of(3))
   for ms in 0..5 {
     if ms == 2 { air.send(2, frame_of(3)) }

@@ -7,6 +7,7 @@ import ./song { LoopMs, Position, distance, later }
 
 pub const max_toys = 16
 
+// A toy's number, which is how toys know one another. The deeper the voice, the lower the number.
 pub type ToyId = u8 where it < max_toys
 
 // A message gives an age in steps, rounded up. News has to stay fresh for long enough to get down a

@@ -1,15 +1,16 @@
 // Which toys were linked by sight, and who led them.
-import ./air { Sight, Toys, has, only }
-import ./beat { ToyId, max_toys }
+import ./beat { max_toys }
+import ./bit_set { has, only }
 import ./diary { Diary, Span }
 import ./plan { Ms, Plan }
 import ./screen { view_past }
+import ./sight { Sight, ToyIndex, Toys }
 import ./timeline { is_there, stretches }
 
 // An unbroken time in which just these toys are linked to one another.
 pub data Group { span: Span, toys: Toys }
 
-spec fn rows_with(groups: [Group], toy: ToyId, ms: Int) -> Int {
+spec fn rows_with(groups: [Group], toy: ToyIndex, ms: Int) -> Int {
   groups.count(group => group.span.from <= ms < group.span.to and has(group.toys, toy))
 }
 
@@ -17,7 +18,7 @@ spec fn rows_with(groups: [Group], toy: ToyId, ms: Int) -> Int {
 pub fn find(plan: Plan) -> List<Group> {
   // At every moment, each toy on the shelf is in exactly one group, and any other is in none.
   claim every ms: Int {
-    every toy: ToyId {
+    every toy: ToyIndex {
       rows_with(result, toy, ms) == Int(is_there(plan, :toy(toy), ms))
     }
   }
@@ -26,7 +27,7 @@ pub fn find(plan: Plan) -> List<Group> {
   all = stretches(plan)
   for done, stretch in all {
     invariant every ms: Int {
-      every toy: ToyId {
+      every toy: ToyIndex {
         rows_with(groups, toy, ms)
           == Int(ms < (all[..done].last()?.span.to else 0) and is_there(plan, :toy(toy), ms))
       }
@@ -35,7 +36,7 @@ pub fn find(plan: Plan) -> List<Group> {
     sets = split(stretch.present, view_past(plan.screens, stretch.standing, plan.sight))
     for added, toys in sets {
       invariant every ms: Int {
-        every toy: ToyId {
+        every toy: ToyIndex {
           rows_with(groups, toy, ms)
             == if stretch.span.from <= ms < stretch.span.to {
               sets[..added].count(set => has(set, toy))
@@ -59,7 +60,7 @@ fn record(edit groups: List<Group>, edit latest: Map<Toys, Size>, next: Group) {
   proved require is_indexed(groups, latest)
   claim is_indexed(groups, latest)
   claim every ms: Int {
-    every toy: ToyId {
+    every toy: ToyIndex {
       rows_with(groups, toy, ms)
         == rows_with(old groups, toy, ms)
           + Int(next.span.from <= ms < next.span.to and has(next.toys, toy))
@@ -82,11 +83,11 @@ spec fn is_indexed(groups: [Group], latest: Map<Toys, Size>) -> Bool {
 
 // Splits the toys into the sets that are linked, in order of their first toy.
 fn split(present: Toys, view: Sight) -> List<Toys> {
-  claim every toy: ToyId { result.count(set => has(set, toy)) == Int(has(present, toy)) }
+  claim every toy: ToyIndex { result.count(set => has(set, toy)) == Int(has(present, toy)) }
 
   var sets = List<Toys>(), left = present
   for first in 0..max_toys {
-    invariant every toy: ToyId {
+    invariant every toy: ToyIndex {
       sets.count(set => has(set, toy)) + Int(has(left, toy)) == Int(has(present, toy))
         and (toy >= first or not has(left, toy))
     }
@@ -101,9 +102,9 @@ fn split(present: Toys, view: Sight) -> List<Toys> {
 }
 
 // Returns this toy, and those of `among` that it sees, directly or through others of them.
-fn linked_to(first: ToyId, among: Toys, view: Sight) -> Toys {
+fn linked_to(first: ToyIndex, among: Toys, view: Sight) -> Toys {
   claim has(result, first)
-  claim every toy: ToyId {
+  claim every toy: ToyIndex {
     if has(result, toy) { toy == first or has(among, toy) }
   }
 
@@ -119,15 +120,15 @@ fn linked_to(first: ToyId, among: Toys, view: Sight) -> Toys {
 }
 
 // Who leads a group in its last millisecond. A sole leader has had no break or rival `since`.
-pub type Lead = nobody | sole(toy: Size, since: Ms) | rivals(count: Int)
+pub type Lead = nobody | sole(toy: ToyIndex, since: Ms) | rivals(count: Int)
 
 pub fn Group.lead(self, diaries: [Diary]) -> Lead {
-  var leaders = List<Size>(), since = @span.from
+  var leaders = List<ToyIndex>(), since = @span.from
   for toy, diary in diaries {
     if not has(@toys, u8(toy)) { continue }
     reign = last_reign(diary.reigns, @span.to) else continue
     if reign.to >= @span.to {
-      leaders.push(toy)
+      leaders.push(u8(toy))
       since = max(since, reign.from)
     } else {
       since = max(since, reign.to)

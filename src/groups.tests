@@ -1,5 +1,6 @@
 import random
 import ./samples { BusyShelf, any_note, is_on_shelf, sees }
+import ./sight { link }
 
 // The toys that are linked to this one, found by following every line of sight from each.
 fn group_of(plan: Plan, toy: Size, ms: Int) -> Toys {
@@ -34,9 +35,11 @@ test "the groups are those of a plain model, which looks at each millisecond" (b
 }
 
 test "sixteen toys in a row are one group, in whatever order they stand" (seed: u8) {
-  var order = List.filled_by(16, toy => ToyId(toy)), rng = random.new(seed), view: Sight = [0; 16]
+  var order = List.filled_by(16, toy => ToyIndex(toy))
+  var rng = random.new(seed)
+  var view: Sight = [0; 16]
   rng.shuffle(edit order)
-  for at in 1..16 { air.link(edit view, order[at - 1..=at]) }
+  for at in 1..16 { link(edit view, order[at - 1..=at]) }
   expect split(0xffff, view) == [0xffff]
   expect split(~only(order[7]), view).map(toys => Int(toys.count_ones())).sorted() == [7, 8]
 }
@@ -66,7 +69,7 @@ test "a group's lead is that of a plain model" (lives: [[Doing; 8]; 3], a: Insta
 
   expected: Lead = match last.size {
     0 => :nobody
-    1 => :sole(last[0], since)
+    1 => :sole(u8(last[0]), since)
     else => :rivals(last.size)
   }
 

@@ -1,9 +1,9 @@
 // What the user asks for: the songs, the toys, who can see whom, the screens, and what comes and
 // goes.
-import ./air { Sight }
-import ./beat { ToyId, max_toys }
+import ./beat { max_toys }
 import ./pitch { Range }
-import ./screen { ScreenId, ScreenList }
+import ./screen { ScreenIndex, ScreenList }
+import ./sight { Sight, ToyIndex }
 import ./song { Songbook }
 
 // Nine hours is about as much as a WAV file holds.
@@ -21,8 +21,8 @@ pub data Creature { name: Text, range: Range, clock: ClockError? = none }
 pub type Creatures = List<Creature> where 1 <= it.size <= max_toys
 pub type Action = add | remove
 
-// An index into the plan's creatures, as are the bits of its sight, or into its screens.
-pub type Piece = toy(ToyId) | screen(ScreenId)
+// One of the plan's creatures or screens.
+pub type Piece = toy(ToyIndex) | screen(ScreenIndex)
 
 pub data Move { at: Ms, action: Action, piece: Piece }
 

@@ -1,5 +1,5 @@
 // The chart of who sang what, as text.
-import ./air { has }
+import ./bit_set { has }
 import ./diary { Diary, Span, SungPhrase }
 import ./groups { Group }
 import ./notation { clock_text, time_text }

@@ -1,8 +1,8 @@
 // Songs, voices and plain models that the tests share.
-import ./air { Sight, link }
 import ./pitch { Range }
 import ./plan { Creature, Move, Piece, Plan }
 import ./screen { Screen }
+import ./sight { Sight, link }
 import ./song { Note, Octave, Part, Phrase, Song, Songbook, Transpose, max_parts }
 
 pub const any_note = Range { low: 12, high: 119 }

@@ -1,10 +1,11 @@
 // Reads a shelf file, whose format README.md describes, into a plan.
-import ./air { Sight, Toys, link, only }
-import ./beat { ToyId, max_toys }
+import ./beat { max_toys }
+import ./bit_set { only }
 import ./notation { Tempo, WrittenNote }
 import ./pitch
 import ./plan { Action, Creature, Move, Ms, Piece, Plan }
 import ./screen { Screen, max_screens }
+import ./sight { Sight, ToyIndex, Toys, link }
 import ./song { Delay, Octave, Part, Phrase, Phrases, Song, Songbook, Times, Transpose, max_parts }
 
 // A mistake with no line is in the file as a whole.
@@ -91,7 +92,7 @@ fn Draft.read(edit self, line: Line) {
     "sight" => {
       if line.words.is_empty() { fail line.mistake("name the toys that can see one another") }
       var sight = @sight else [0; max_toys]
-      link(edit sight, line.words.map(name => @place_of(name, line)))
+      link(edit sight, line.words.map(name => @index_of(name, line)))
       @sight = sight
     }
     "screen" => @read_screen(line)
@@ -233,7 +234,7 @@ fn Draft.read_screen(edit self, line: Line) {
       continue
     }
 
-    toy = only(@place_of(word, line))
+    toy = only(@index_of(word, line))
     if sides.any(side => side & toy != 0) { fail line.mistake("this screen names `{word}` twice") }
     sides[sides.size - 1] |= toy
   }
@@ -272,9 +273,9 @@ fn Draft.piece_named(self, name: Str) -> Piece? {
   :screen(u8(try @screens.find_where(screen => screen.name == name)))
 }
 
-fn Draft.place_of(self, name: Str, line: Line) -> ToyId {
+fn Draft.index_of(self, name: Str, line: Line) -> ToyIndex {
   match @piece_named(name) {
-    some(:toy(place)) => place
+    some(:toy(at)) => at
     some(:screen(_)) => fail line.mistake("`{name}` is a screen, and only a toy can go here")
     none => fail line.mistake("no `toy` line above names `{name}`")
   }
@@ -300,7 +301,7 @@ fn Draft.finish(self) -> Plan {
   book = Songbook.new(songs) catch problem { fail Mistake { line: none, message: problem.message } }
 
   var open_shelf: Sight = [0; max_toys]
-  link(edit open_shelf, List.filled_by(@creatures.size, place => u8(place)))
+  link(edit open_shelf, List.filled_by(@creatures.size, at => u8(at)))
   Plan {
     book,
     creatures: @creatures,

@@ -1,10 +1,12 @@
 // Runs a plan, a millisecond at a time. Only this module knows the true time.
 import random
-import ./air { Air, Flash, has }
+import ./air { Air, Flash }
 import ./beat { ToyId, max_toys }
+import ./bit_set { has }
 import ./diary { Diary }
 import ./frame { Frame }
 import ./plan { Creature, Creatures, Ms, Plan }
+import ./sight { ToyIndex }
 import ./song { Songbook }
 import ./toy { Toy }
 
@@ -39,7 +41,7 @@ pub fn perform(plan: Plan, seed: Int) -> List<Diary> uses nothing {
   claim never uses Toy.hear except [deliver]
 
   var places = List.filled_by(plan.creatures.size, at => Place.new(plan.creatures, at, seed))
-  var air = Air.new(plan.sight, plan.screens), outgoing = List<(ToyId, Frame)>(), next_move = 0
+  var air = Air.new(plan.sight, plan.screens), outgoing = List<(ToyIndex, Frame)>(), next_move = 0
   for now in 0..plan.end {
     invariant every place in places { place.is_sound(plan.book) }
 
@@ -85,12 +87,12 @@ fn deliver(flash: Flash, edit places: [Place], plan: Plan, now: Ms) {
 
   // Only a toy that could receive the frame, by the plan's lines of sight and screens, is marked as
   // clear.
-  proved require every toy: ToyId {
+  proved require every toy: ToyIndex {
     if has(flash.clear, toy) { flash.could_reach(toy, plan.sight, plan.screens) }
   }
 
   // Any other toy in its audience saw all of it too, but also a second light that no screen hid.
-  proved require every toy: ToyId {
+  proved require every toy: ToyIndex {
     if has(flash.audience, toy) {
       flash.was_seen_by(toy, plan.sight, plan.screens)
         and (has(flash.clear, toy) or flash.was_jammed_at(toy, plan.sight, plan.screens))

@@ -1,4 +1,3 @@
-import ./air { Sight, link }
 import ./diary { SungPhrase }
 import ./groups
 import ./pitch { Range }
@@ -8,6 +7,7 @@ import ./samples {
   octave_down, octave_up, round, screen_of, sees, unison, voice_for,
 }
 import ./script
+import ./sight { Sight, link }
 import ./song { Note, Part, Song }
 import ./voice { Cue, grace_ms }
 
@@ -146,7 +146,7 @@ test "a clock that the plan leaves out is up to half a percent fast or slow" {
   expect -5000 <= clocks[0] < -4500 and 4500 < clocks[clocks.size - 1] <= 5000
 }
 
-fn Plan.move(edit self, at: Ms, action: Action, place: ToyId) {
+fn Plan.move(edit self, at: Ms, action: Action, place: ToyIndex) {
   @moves.push(Move { at, action, piece: :toy(place) })
 }
 

@@ -1,9 +1,9 @@
 // How the shelf stands from one moment to the next. This follows from the plan alone.
-import ./air { Toys, has, with_bit }
-import ./beat { ToyId }
+import ./bit_set { has, with_bit }
 import ./diary { Span }
 import ./plan { Move, Ms, Piece, Plan }
-import ./screen { Screens, view_past }
+import ./screen { ScreenIndex, Screens, view_past }
+import ./sight { ToyIndex, Toys }
 
 // A time in which no toy or screen moves.
 pub data Stretch { span: Span, present: Toys, standing: Screens }
@@ -22,10 +22,10 @@ pub spec fn is_there(plan: Plan, piece: Piece, ms: Int) -> Bool {
 
 pub spec fn Stretch.is_true_of(self, plan: Plan) -> Bool {
   @span.from < @span.to and every ms in @span.from..@span.to {
-    every at: ToyId {
-      has(@present, at) == is_there(plan, :toy(at), ms)
-        and has(@standing, at) == is_there(plan, :screen(at), ms)
-    }
+    (every toy: ToyIndex { has(@present, toy) == is_there(plan, :toy(toy), ms) })
+      and every screen: ScreenIndex {
+        has(@standing, screen) == is_there(plan, :screen(screen), ms)
+      }
   }
 }
 
@@ -39,9 +39,12 @@ pub fn stretches(plan: Plan) -> List<Stretch> {
   var found = List<Stretch>(), from: Ms = 0, present: Toys = 0, standing: Screens = 0
   for done, move in plan.moves {
     invariant every earlier in plan.moves[..done] { earlier.at <= from }
-    invariant every at: ToyId {
-      has(present, at) == is_left_on(plan.moves[..done], :toy(at))
-        and has(standing, at) == is_left_on(plan.moves[..done], :screen(at))
+    invariant every toy: ToyIndex {
+      has(present, toy) == is_left_on(plan.moves[..done], :toy(toy))
+    }
+
+    invariant every screen: ScreenIndex {
+      has(standing, screen) == is_left_on(plan.moves[..done], :screen(screen))
     }
 
     if move.at >= plan.end { break }
