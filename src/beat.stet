@@ -8,7 +8,8 @@ import ./song { LoopMs, Position, distance, later }
 pub const max_toys = 16
 
 // A toy's number, which is how toys know one another. The deeper the voice, the lower the number.
-pub type ToyId = u8 where it < max_toys
+// It's a distinct type so that it can't be mixed up with a ToyIndex, the toy's place in the file.
+pub type ToyId = distinct u8 where it < max_toys
 
 // A message gives an age in steps, rounded up. News has to stay fresh for long enough to get down a
 // row of sixteen toys, even with a run of collisions on the way.

@@ -17,8 +17,8 @@ pub data Seat { bits: u8 }
 
 pub const vacant = Seat { bits: 0 }
 
-fn Seat.held_by(holder: ToyId) -> Seat { Seat { bits: (holder << 4) | full_life } }
-fn Seat.holder(self) -> ToyId { @bits >> 4 }
+fn Seat.held_by(holder: ToyId) -> Seat { Seat { bits: (u8(holder) << 4) | full_life } }
+fn Seat.holder(self) -> ToyId { ToyId(@bits >> 4) }
 fn Seat.life(self) -> u8 { @bits & 15 }
 fn Seat.is_vacant(self) -> Bool { @life() == 0 }
 fn Seat.is_held_by(self, toy: ToyId) -> Bool { not @is_vacant() and @holder() == toy }
@@ -188,7 +188,7 @@ pub fn Cast.part_for(self, me: ToyId, voice: Range, song: Song) -> PartIndex? {
   if @seat_of(me, song) is some(part) and song.fits(part, voice) { return u8(part) }
 
   // Each spare toy starts looking at a different part, so that they spread out.
-  first = me % song.parts.size
+  first = Int(me) % song.parts.size
   for part in first..song.parts.size {
     if song.fits(part, voice) { return u8(part) }
   }

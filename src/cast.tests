@@ -105,14 +105,14 @@ test "whatever order toys speak in, they cover the most parts that are at any in
 fn expect_most_parts(song: Song, reaches: [Reach], seed: u8) {
   voices = reaches.map(reach => reach.voice()).sorted_by(voice => voice.high)
   var casts = List.filled(voices.size, Cast {}), rng = random.new(seed)
-  var order = List.filled_by(voices.size, i => ToyId(i))
+  var order = List.filled_by(voices.size, i => i)
   for turn in 0..60 {
     rng.shuffle(edit order)
     for me in order {
-      casts[me].settle(me, voices[me], song)
+      casts[me].settle(ToyId(me), voices[me], song)
       said = casts[me]
       for other, edit cast in casts {
-        if other != me { cast.merge(said, u8(other)) }
+        if other != me { cast.merge(said, ToyId(other)) }
       }
     }
 
@@ -121,6 +121,6 @@ fn expect_most_parts(song: Song, reaches: [Reach], seed: u8) {
     }
   }
 
-  parts = order.filter_map(me => casts[me].part_for(me, voices[me], song))
+  parts = order.filter_map(me => casts[me].part_for(ToyId(me), voices[me], song))
   expect Set.of(parts).size == most_parts(song, voices)
 }

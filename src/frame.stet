@@ -4,7 +4,7 @@
 //   0-8 bytes   a seat for each part, leaving out vacant ones at the end
 must not panic
 
-import ./beat { News }
+import ./beat { News, ToyId }
 import ./cast { Cast, Seat, vacant }
 import ./song { max_loop_ms, max_parts }
 
@@ -56,7 +56,7 @@ fn pack(news: News) -> u32 {
 
 fn unpack(header: u32) -> News {
   News {
-    leader: u8(header >> 28),
+    leader: ToyId(header >> 28),
     age: u8((header >> 22) & 63),
     position: header & (max_loop_ms - 1),
   }

@@ -159,7 +159,7 @@ fn Place.new(creatures: [Creature], at: Size, seed: Int) -> Place {
 fn serial_number(creatures: [Creature], at: Size) -> ToyId {
   top = creatures[at].range.high
   lower = creatures.count(other => other.range.high < top)
-  u8(lower + creatures[..at].count(other => other.range.high == top))
+  ToyId(lower + creatures[..at].count(other => other.range.high == top))
 }
 
 // No two toys share a number, and the deeper voice has the lower one.

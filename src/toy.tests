@@ -119,7 +119,7 @@ test "what a toy keeps of its own cast and of a frame's" {
   )
 
   var toy = onlooker(u32(position))
-  toy.hear(roll_call(u8(leader), u32(sent_at), [1]), book)
+  toy.hear(roll_call(ToyId(leader), u32(sent_at), [1]), book)
   expect toy.seats_known() == seats
 }
 
