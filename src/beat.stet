@@ -32,6 +32,10 @@ const trim_per_ms = 16
 
 // A new leader starts at the rate that it had learned, which is never quite right. So that those
 // errors can't pile up, a leader sheds a unit of its trim in this many ticks.
+//
+// More ticks would be gentler, but the largest trim, 1,966 units, has to be gone in three minutes,
+// which allows 90 at most. With 88, that takes 175 s by the slowest clock, and the rate changes by
+// 0.017% a second. `a_leader_eases_to_its_own_clock` holds it to both bounds.
 const ticks_per_ease = 88
 
 // Toys send and hear only on their own ticks, so each hop puts news out by up to a millisecond.
@@ -170,16 +174,19 @@ pub fn Beat.tick(edit self, me: ToyId, loop_ms: LoopMs) {
   @fraction = u16(sum % one_ms)
   @position = later(@position, u8(sum / one_ms), loop_ms)
 
-  if @leader != me and @age + 1 < stale_ms {
+  is_following = @leader != me and @age + 1 < stale_ms
+  if is_following {
     @age += 1
   } else {
-    // The new leader keeps its position and its trim, so that the song carries on.
+    // A leader does this on every tick. A follower first does it when its news goes stale, and so
+    // takes over from the position and the trim that it had, which lets the song carry on.
     @leader = me
     @age = 0
     @ease()
   }
 }
 
+// Counts a tick of leading, and sheds a unit of the trim each time that the count runs out.
 fn Beat.ease(edit self) {
   if @ticks_to_ease > 0 {
     @ticks_to_ease -= 1

@@ -2,6 +2,9 @@
 //
 // The songs play in a loop, with a short pause before each, so one number says where a group is:
 // the milliseconds since the top of that loop.
+//
+// A boundary is a moment when phrases start. A song's boundaries are numbered from 0, so each one's
+// number is how many phrases of the song have gone by.
 import ./pitch { Pitch, Range }
 
 // These two limits are what a message has room for.
@@ -95,13 +98,13 @@ pub fn Song.fits(self, part: Size, voice: Range) -> Bool {
   voice.has(@span.low + shift) and voice.has(@span.high + shift)
 }
 
-// Returns the phrase that a part sings after this many phrases of the song have gone by, or none if
-// the part hasn't come in yet, or has finished.
-pub fn Song.phrase_due(self, part: Size, elapsed: Size) -> u16? {
+// Returns the phrase that a part starts at this boundary, or none if the part hasn't come in yet,
+// or has finished.
+pub fn Song.phrase_due(self, part: Size, boundary: Size) -> u16? {
   require part < @parts.size
   claim if result is some(phrase) { phrase < @phrases.size }
 
-  sung = elapsed - @parts[part].delay
+  sung = boundary - @parts[part].delay
   if 0 <= sung < @times * @phrases.size { u16(sung % @phrases.size) } else { none }
 }
 

@@ -24,7 +24,7 @@ pub type Toy {
   pub readonly beat: Beat? = none,  // none while it's listening for a group
   cast: Cast = Cast {},
   track: u16 = 0,
-  sat_out: u16? = none,  // the last boundary of this song, if it didn't come in there
+  sat_out: u16? = none,  // the number of this song's latest boundary, if it didn't come in there
   wait_ms: u16 = 0,      // until its next message
   noise: u16,
   pub readonly id: ToyId,
@@ -46,14 +46,15 @@ pub spec fn Toy.is_sound(self, book: Songbook) -> Bool {
   track = book.tracks[@track]
   track.has(beat.position)
     and @cast.suits(@id, @voice.range, track.song)
-    and (@sat_out is not some(turn) or may_sit_out(@voice.range, track.song, turn))
+    and (@sat_out is not some(boundary) or may_sit_out(@voice.range, track.song, boundary))
 }
 
-// Whether no part fits a voice, or one that does has no phrase due after this many.
-spec fn may_sit_out(voice: Range, song: Song, turn: Size) -> Bool {
+// Whether a toy with this voice could rightly stay silent at this boundary of a song. It could if
+// no part fits it, or if it might be cast in a part that has no phrase due there.
+spec fn may_sit_out(voice: Range, song: Song, boundary: Size) -> Bool {
   (every part in 0..song.parts.size { not song.fits(part, voice) })
     or any part in 0..song.parts.size {
-      song.fits(part, voice) and song.phrase_due(part, turn) is none
+      song.fits(part, voice) and song.phrase_due(part, boundary) is none
     }
 }
 
@@ -245,23 +246,23 @@ fn Toy.sing(edit self, position: Position, book: Songbook) -> Change {
     return if note_ended { :new_note } else { :same }
   }
 
-  if boundary_at(book, @track, position) is some(turn) {
-    song = book.tracks[@track].song
-    @cast.settle(@id, @voice.range, song)
-    prove if @is_wanted(book, position) { not may_sit_out(@voice.range, song, turn) }
-
-    // A toy has one chance at each boundary. If it changes seats just after, it waits for the next.
-    if @sat_out != u16(turn) and @cast.part_for(@id, @voice.range, song) is some(part) {
-      if @voice.begin(book, @track, part, position) {
-        @sat_out = none
-        return :new_phrase
-      }
-    }
-
-    @sat_out = u16(turn)
-  }
-
+  if @come_in(position, book) { return :new_phrase }
   if note_ended { :silence } else { :same }
+}
+
+// Starts a phrase if this is a boundary and the toy's part has one due. Returns whether it did.
+fn Toy.come_in(edit self, position: Position, book: Songbook) -> Bool {
+  boundary = boundary_at(book, @track, position) else return false
+  song = book.tracks[@track].song
+  @cast.settle(@id, @voice.range, song)
+
+  // A toy has one chance at each boundary. If it changes seats just after, it waits for the next.
+  if @sat_out == u16(boundary) { return false }
+
+  came_in = @cast.part_for(@id, @voice.range, song) is some(part)
+    and @voice.begin(book, @track, part, position)
+  @sat_out = if came_in { none } else { u16(boundary) }
+  came_in
 }
 
 fn Toy.next_gap(edit self) -> u16 {

@@ -60,7 +60,7 @@ pub fn Voice.pitch(self, book: Songbook) -> Pitch? {
   u8(book.tracks[line.cue.track].song.parts[line.cue.part].shift() + written)
 }
 
-// Returns how many phrases of the track's song have gone by, if one has only just begun.
+// Returns the number of the boundary that the track's song has only just reached, if any.
 pub fn boundary_at(book: Songbook, track: u16, position: Position) -> Size? {
   since_first = Int(position) - book.tracks[track].start - pause_ms
   phrase_ms = book.tracks[track].song.phrase_ms
@@ -109,8 +109,8 @@ pub proof fn entries_make_a_round(
   claim first.cue.track == second.cue.track
   claim first.cue.place_in_round(book) == second.cue.place_in_round(book)
 
-  first_turn = turn_of(first.cue, book, first_beat)
-  second_turn = turn_of(second.cue, book, second_beat)
+  first_boundary = boundary_of(first.cue, book, first_beat)
+  second_boundary = boundary_of(second.cue, book, second_beat)
   if first.cue.track < second.cue.track {
     tracks_are_in_order(book, first.cue.track, second.cue.track)
   }
@@ -120,11 +120,11 @@ pub proof fn entries_make_a_round(
   }
 
   prove first.cue.track == second.cue.track
-  prove first_turn == second_turn
+  prove first_boundary == second_boundary
 }
 
-// How many phrases of its song have gone by when a cue is due.
-spec fn turn_of(cue: Cue, book: Songbook, beat: Position) -> Int {
+// The number of the boundary where a cue is due.
+spec fn boundary_of(cue: Cue, book: Songbook, beat: Position) -> Int {
   require cue.is_due(book, beat)
 
   spec track = book.tracks[cue.track]
@@ -165,13 +165,13 @@ pub fn Voice.begin(
   claim result or every phrase: u16 { not Cue { track, part, phrase }.is_due(book, position) }
 
   song = book.tracks[track].song
-  elapsed = boundary_at(book, track, position) else return false
-  phrase = song.phrase_due(part, elapsed) else return false
-  spec lap = (elapsed - song.parts[part].delay) / song.phrases.size
+  boundary = boundary_at(book, track, position) else return false
+  phrase = song.phrase_due(part, boundary) else return false
+  spec lap = (boundary - song.parts[part].delay) / song.phrases.size
   prove 0 <= lap < song.times
   prove 0 <= position - Cue { track, part, phrase }.start(lap, book) < 30
   @line = Line {
-    playhead: u32(elapsed * song.phrase_ms + pause_ms + book.tracks[track].start),
+    playhead: u32(boundary * song.phrase_ms + pause_ms + book.tracks[track].start),
     cue: Cue { track, part, phrase },
     note: 0,
     left_ms: song.phrases[phrase][0].ms,
