@@ -12,7 +12,7 @@ import ./song {
 // A toy that reaches a phrase boundary later than this waits for the next one.
 pub const grace_ms = 30
 
-// The voice gains or loses at most a millisecond in this many ticks.
+// The voice gains or loses at most a millisecond in this many ticks of a phrase.
 const ticks_per_nudge = 16
 
 pub data Cue { track: u16, part: PartIndex, phrase: u16 }
@@ -183,18 +183,17 @@ pub fn Voice.begin(
 
 // Whether one tick has taken a line on through its phrase: at most 2 ms further into the same note,
 // or from the last millisecond of a note to the whole of the next, or to silence after the last.
-// A tick that makes no progress is followed by 15 that do.
+// A tick that plays more or less than 1 ms is followed by 15 that don't, even into the next notes.
 pub spec fn carries_on(before: Line, after: Line?, notes: [Note]) -> Bool {
   if after is not some(line) { return before.left_ms == 1 and before.note == notes.size - 1 }
   if line.cue != before.cue { return false }
-  if line.note != before.note {
-    return before.left_ms == 1
-      and line.note == before.note + 1
-      and line.note < notes.size
-      and line.left_ms == notes[line.note].ms
-  }
+  is_next_note = before.left_ms == 1
+    and line.note == before.note + 1
+    and line.note < notes.size
+    and line.left_ms == notes[line.note].ms
+  if line.note != before.note and not is_next_note { return false }
 
-  played = before.left_ms - line.left_ms
+  played = if is_next_note { 1 } else { before.left_ms - line.left_ms }
   if before.ticks_to_nudge > 0 {
     played == 1 and line.ticks_to_nudge == before.ticks_to_nudge - 1
   } else {

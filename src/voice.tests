@@ -1,4 +1,5 @@
 import ./samples { Interval, any_note, book_of, octave_down, round, unison }
+import ./song { Part, Song }
 
 const book = book_of([round([unison, octave_down]), round([Interval { octave: -1, transpose: 7 }])])
 
@@ -55,4 +56,26 @@ test "whatever the beat does, every note is sung, at nearly its length" (offsets
   notes = voice.play(ticks => 2000 + ticks + offsets[ticks % 7])
   expect notes.map(note => note.0) == [60, 62]
   expect notes.all(note => 470 <= note.1 <= 534)
+}
+
+// The beat is too far ahead or behind to be reached, so the voice leans as hard as it can.
+test "however short its notes, a voice leans by at most a millisecond in sixteen" {
+  note_ms = each(3, 4, 5, 15, 16, 17, 250)
+  offset = each(-90, 90)
+  phrase = List.filled(1000 / note_ms, Note { pitch: 60, ms: u16(note_ms) })
+  trill = book_of([Song.new("Trill", [phrase], [Part { name: "all", delay: 0, octave: 0 }], 1)])
+  var voice = Voice.new(any_note), ticks = 0, gained = 0, leans = List<Int>()
+  expect voice.begin(trill, 0, 0, 2000)
+  loop {
+    ticks += 1
+    _ = voice.tick(trill, u32((2000 + ticks + offset) % trill.loop_ms))
+    line = voice.line else break
+    lean = (line.note + 1) * note_ms - line.left_ms - ticks - gained
+    expect lean.abs() <= 1
+    if lean != 0 { leans.push(ticks) }
+    gained += lean
+  }
+
+  expect every at in 1..leans.size { leans[at] - leans[at - 1] >= 16 }
+  expect gained * offset.sign() >= 50
 }
