@@ -4,7 +4,7 @@ import markup
 import ./diary { Diary, Span, SungPhrase }
 import ./notation { clock_text, time_text }
 import ./plan { Plan, max_show_ms }
-import ./report { runs }
+import ./runs { Run }
 import ./song { Song, max_parts }
 import ./timeline
 
@@ -48,7 +48,7 @@ type Strip { from: Int, ms: Int, y: Int }
 pub type Chart {
   plan: read Plan,
   diaries: [Diary],
-  run_lists: List<List<(Int, Int)>>,
+  run_lists: List<List<Run>>,
   screened_times: List<List<Span>>,
   screen_stays: List<List<Span>>,
 }
@@ -58,7 +58,7 @@ pub fn Chart.new(plan: Plan, diaries: [Diary]) -> Chart {
   Chart {
     plan,
     diaries,
-    run_lists: diaries.map(diary => runs(diary.phrases, plan.book)),
+    run_lists: diaries.map(diary => runs.find(diary.phrases, plan.book)),
     screened_times: timeline.screened_times(plan),
     screen_stays: List.filled_by(plan.screens.size, at => timeline.stays(plan, :screen(u8(at)))),
   }
@@ -187,25 +187,21 @@ fn Strip.marks(self, diary: Diary, screened_times: [Span]) -> Html {
   svg
 }
 
-fn Strip.singing(self, diary: Diary, all_runs: [(Int, Int)], plan: Plan) -> Html {
+fn Strip.singing(self, diary: Diary, all_runs: [Run], plan: Plan) -> Html {
   var svg: Html = ""
-  for run in @visible(all_runs, run => span_of_run(diary, run)) {
-    cue = diary.phrases[run.0].cue
+  for run in @visible(all_runs, run => run.span()) {
+    cue = run.first().cue
     song = plan.book.tracks[cue.track].song
-    span = span_of_run(diary, run)
+    span = run.span()
     room = (@x(span.to) - @x(span.from)) / letter_width
     title = shortened("{song.parts[cue.part].name} · {song.title}", room)
     svg.add(label(@x(span.from) + 20, @y + box_top - 35, 110, part_colors[cue.part].1, title))
-    for phrase in @visible(diary.phrases[run.0..run.1], phrase => phrase.span) {
+    for phrase in @visible(run.phrases, phrase => phrase.span) {
       svg.add(@phrase_box(phrase, diary, song))
     }
   }
 
   svg
-}
-
-fn span_of_run(diary: Diary, run: (Int, Int)) -> Span {
-  Span { from: diary.phrases[run.0].span.from, to: diary.phrases[run.1 - 1].span.to }
 }
 
 fn Strip.phrase_box(self, phrase: SungPhrase, diary: Diary, song: Song) -> Html {

@@ -1,15 +1,12 @@
-// The chart of who sang what, as text.
+// The report of who sang what, which is printed as text.
 import ./bit_set { has }
-import ./diary { Diary, Span, SungPhrase }
+import ./diary { Diary, Span }
 import ./groups { Group }
 import ./notation { clock_text, time_text }
 import ./plan { Creature, Plan }
+import ./runs { Run }
 import ./song { Songbook }
 import ./timeline
-import ./voice { Cue }
-
-// Phrases that are closer together than this were sung without a break.
-const breath_ms = 200
 
 pub fn text(plan: Plan, diaries: [Diary], with_groups: Bool = false) -> Text {
   var sections = List<Text>()
@@ -38,7 +35,7 @@ fn section(creature: Creature, diary: Diary, book: Songbook) -> Text {
   var rows = List<(Span, Text)>()
   for stay in diary.stays { rows.push((stay, "on the shelf")) }
   for reign in diary.reigns { rows.push((reign, "leads")) }
-  for run in runs(diary.phrases, book) { rows.push(describe(diary.phrases[run.0..run.1], book)) }
+  for run in runs.find(diary.phrases, book) { rows.push((run.span(), describe(run, book))) }
   rows.sort_by(((span, _)) => span.from)
 
   var lines = "{creature.name} ({creature.range}, clock {clock_text(diary.clock)})\n"
@@ -67,48 +64,12 @@ fn row(span: Span, what: Str) -> Text {
   "  {from} to {time_text(span.to, with_tenths: true)}  {what}\n"
 }
 
-// Returns where each unbroken run of one part starts and ends in the list.
-pub fn runs(phrases: [SungPhrase], book: Songbook) -> List<(Int, Int)> {
-  // Each phrase is in exactly one run.
-  claim (result.first()?.0 else 0) == 0 and (result.last()?.1 else 0) == phrases.size
-  claim every at in 1..result.size { result[at].0 == result[at - 1].1 }
-
-  // A run is told by its ends, so it mustn't hide a cut-off phrase, or a change of song or part.
-  claim every run in result { is_unbroken(phrases, run.0, run.1) }
-
-  var found = List<(Int, Int)>(), start = 0
-  for end in 1..=phrases.size {
-    if end < phrases.size and follows(phrases[end - 1], phrases[end], book) { continue }
-    found.push((start, end))
-    start = end
-  }
-
-  found
-}
-
-spec fn is_unbroken(phrases: [SungPhrase], start: Int, end: Int) -> Bool {
-  0 <= start < end <= phrases.size and every at in start + 1..end {
-    phrases[at - 1].is_finished
-      and phrases[at].cue.track == phrases[start].cue.track
-      and phrases[at].cue.part == phrases[start].cue.part
-  }
-}
-
-fn follows(last: SungPhrase, next: SungPhrase, book: Songbook) -> Bool {
-  phrase_count = book.tracks[last.cue.track].song.phrases.size
-  last.is_finished
-    and next.cue == Cue { ..last.cue, phrase: u16((last.cue.phrase + 1) % phrase_count) }
-    and next.span.from - last.span.to < breath_ms
-}
-
-fn describe(run: [SungPhrase], book: Songbook) -> (Span, Text) {
-  first = run[0]
-  last = run[run.size - 1]
-  song = book.tracks[first.cue.track].song
-  count = run.size.with_noun("phrase", "phrases")
-  ending = if last.is_finished { "" } else { ", cut off" }
-  what = "{song.title}, {song.parts[first.cue.part].name}: {count} from no. {first.cue.phrase + 1}"
-  (Span { from: first.span.from, to: last.span.to }, what + ending)
+fn describe(run: Run, book: Songbook) -> Text {
+  cue = run.first().cue
+  song = book.tracks[cue.track].song
+  count = run.phrases.size.with_noun("phrase", "phrases")
+  ending = if run.last().is_finished { "" } else { ", cut off" }
+  "{song.title}, {song.parts[cue.part].name}: {count} from no. {cue.phrase + 1}{ending}"
 }
 
 // Explains the silence of each part that no toy has the range for.
