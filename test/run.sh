@@ -20,6 +20,12 @@ expect_text() {
 
 examples=$(dirname "$0")/../examples
 
+# README.md shows every line of its example, and of that example's report.
+expect_exit 0 "$PROGRAM" "$examples/trio.shelf" --groups
+cat "$examples/trio.shelf" out | while IFS= read -r line; do
+  expect_text "$examples/../README.md" "    $line"
+done
+
 expect_exit 0 "$PROGRAM" "$examples/nursery.shelf" --sound nursery.wav --chart nursery.svg
 expect_text out 'Frère Jacques, alto: 6 phrases from no. 1, cut off'
 expect_text out 'Row, Row, Row Your Boat, gull: 12 phrases from no. 1'
