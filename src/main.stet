@@ -26,16 +26,16 @@ Options is cli.Cli { file as "FILE" }
 // Each case holds the message for the user.
 type BadInput = mistake(Text) | unreadable(Text)
 
-fn read_plan(file: cli.File) -> Plan {
-  text = io.read_text(file.path()) catch e { fail BadInput.unreadable("{e}") }
+fn read_plan(path: Path, name: Str) -> Plan {
+  text = io.read_text(path) catch e { fail BadInput.unreadable("{e}") }
   script.parse(text) catch mistake {
     line = if mistake.line is some(number) { ":{number}" } else { "" }
-    fail BadInput.mistake("{file.text()}{line}: {mistake.message}")
+    fail BadInput.mistake("{name}{line}: {mistake.message}")
   }
 }
 
 fn run(options: Options) {
-  plan = read_plan(options.file)
+  plan = read_plan(options.file.path(), options.file.text())
   outputs = Outputs.new(options.file.path(), options.sound?.path(), options.chart?.path())
   diaries = shelf.perform(plan, options.seed)
   outputs.write(plan, diaries)
