@@ -45,12 +45,14 @@ fn leaders(diaries: [Diary], ms: Int) -> Int {
 // The phrases that toys began at one boundary, in the order of the toys.
 type Entry = List<SungPhrase>
 
-// Phrases last a second here, so a toy that's out of step is in the entry that it's nearest to.
+// Phrases last about a second here, so this takes each toy's latest phrase as of half a second
+// later, unless that's from the boundary before. A toy that keeps singing is in every entry,
+// however far out of step it is, even if its clock is slow.
 fn entry_near(diaries: [Diary], start: Int) -> Entry {
   diaries.filter_map(diary => {
-    next = diary.phrases.partition_point(phrase => phrase.span.from <= start - 500)
-    phrase = try diary.phrases.get(next)
-    if phrase.span.from <= start + 500 { phrase } else { none }
+    begun = diary.phrases.partition_point(phrase => phrase.span.from <= start + 500)
+    phrase = try diary.phrases[..begun].last()
+    if phrase.span.from > start - 750 { phrase } else { none }
   })
 }
 
@@ -95,6 +97,20 @@ fn expect_settled(diaries: [Diary], song: Song, ms: Int) {
   expect parts_in(sung) == most_parts(song, voices)
   expect sung.size == voices.count(voice => most_parts(song, [voice]) == 1)
   expect sung.is_empty() or is_in_step(sung, 15)
+}
+
+test "a slow toy that's half a phrase out of step is still in the entry" {
+  diaries = [[1000, 2000], [496, 1501]].map(starts => {
+    var diary = Diary.new(any_note, 0)
+    for start in starts {
+      diary.begin_phrase(Ms(start), Cue { track: 0, part: 0, phrase: 0 })
+    }
+
+    diary.leave(3000)
+    diary
+  })
+
+  expect spread_ms(entry_near(diaries, 1000)) == 504
 }
 
 test "four toys elect a leader, and sing a round in four parts" (seed: u8, layout: Layout) {
